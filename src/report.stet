@@ -1,0 +1,58 @@
+// What the program prints. Fields are separated by tabs.
+import system
+import ./times
+import ./tree { Mode, Node, Tree }
+
+// Lists every path in order. It leaves out what differs from one machine to the next, such as
+// owners, inode numbers and the sizes of folders.
+pub fn inventory(tree: Tree) -> Text {
+  var text = "Inventory\n"
+  for path, index in tree.by_path { text.add(inventory_line(path, tree.nodes[index])) }
+  text
+}
+
+fn inventory_line(path: Str, node: Node) -> Text {
+  mode = if node.kind is :link { "-" } else { mode_text(node.mode) }
+  size = if node.kind is :file { "{node.size}" } else { "-" }
+  ending = if node.kind is :link {
+    "\t-> {escaped(node.target)}"
+  } else if path != node.path() {
+    "\t= {escaped(node.path())}"
+  } else {
+    ""
+  }
+
+  "{node.kind.name}\t{mode}\t{times.text(node.modified)}\t{size}\t{path_text(path)}{ending}\n"
+}
+
+fn mode_text(mode: Mode) -> Text { mode.to_radix(8, 4) }
+
+pub fn path_text(path: Str) -> Text {
+  if path.is_empty() { "." } else { escaped(path) }
+}
+
+// Writes a name so that it can't start a field or a line, or be taken for another name.
+fn escaped(name: Str) -> Text {
+  var text = ""
+  for char in name.chars {
+    if char == '\\' {
+      text.add("\\\\")
+    } else if char is '\t' | '\n' or char.is_unsafe_to_print() or stands_for_byte(char) {
+      for byte in system.raw_name_bytes("{char}") { text.add("\\x{Int(byte).hex(2)}") }
+    } else {
+      text.push_char(char)
+    }
+  }
+
+  text
+}
+
+// Whether this is how `system.decode_file_name` writes a byte that isn't UTF-8.
+fn stands_for_byte(char: Char) -> Bool { 0x10fe80 <= Int(char) <= 0x10feff }
+
+test escaped {
+  "café au lait"                       => "café au lait"
+  "a\tb\nc\r"                          => `a\x09b\x0ac\x0d`
+  `a\x09`                              => `a\\x09`
+  system.decode_file_name([0xff, 'a']) => `\xffa`
+}

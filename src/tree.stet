@@ -1,0 +1,74 @@
+// A release folder as it's held in memory. Paths are relative to its top, whose own path is "".
+import system { FileKind }
+import unix { Metadata }
+import ./times { Time }
+
+pub type Mode = Int where 0 <= it <= 0o7777
+
+// What tells one file on the machine from another.
+pub data Identity { device: Int, inode: Int }
+
+pub fn Identity.of(metadata: Metadata) -> Identity {
+  Identity { device: metadata.device, inode: metadata.inode }
+}
+
+// One file, folder or link. A file that has several hard links in the tree is one node.
+pub data Node {
+  paths: List<Text>,  // sorted
+  kind: FileKind,
+  mode: Mode,
+  modified: Time,
+  accessed: Time,
+  size: Int,
+  target: Text,  // empty unless it's a symbolic link
+  identity: Identity,
+  link_count: Int,
+} where paths.size > 0
+
+pub fn Node.path(self) -> Str { @paths[0] }
+
+// What a scan saw at one path.
+pub data Entry { path: Text, metadata: Metadata, target: Text }
+
+pub data Tree {
+  nodes: List<Node>,
+  by_path: Map<Text, Size>,  // each path's position in `nodes`, sorted by path
+}
+
+pub fn Tree.of(take entries: List<Entry>) -> Tree {
+  entries.sort_by(entry => entry.path[..])
+  var tree = Tree { nodes: [], by_path: Map() }, by_identity = Map<Identity, Size>()
+  for entry in entries {
+    // Two names of one symbolic link can lead to different places, so each is a node of its own.
+    can_have_other_names = entry.metadata.links > 1 and entry.metadata.kind is not :folder | :link
+    index = if can_have_other_names {
+      by_identity.get_or_insert(Identity.of(entry.metadata), tree.nodes.size)
+    } else {
+      tree.nodes.size
+    }
+
+    tree.by_path[entry.path] = index
+    if index < tree.nodes.size {
+      tree.nodes[index].paths.push(entry.path)
+    } else {
+      tree.nodes.push(node_of(entry))
+    }
+  }
+
+  tree
+}
+
+fn node_of(entry: Entry) -> Node {
+  metadata = entry.metadata
+  Node {
+    paths: [entry.path],
+    kind: metadata.kind,
+    mode: metadata.mode,
+    modified: times.of(metadata.modified),
+    accessed: times.of(metadata.accessed),
+    size: metadata.size,
+    target: entry.target,
+    identity: Identity.of(metadata),
+    link_count: metadata.links,
+  }
+}
