@@ -1,21 +1,39 @@
 // normalize-tree TREE
 import cli
 import io
+import ./apply
+import ./plan
 import ./report
 import ./scan
 
-// Prints an inventory of a release folder.
+// Gives a release folder standard file details, and prints its inventory and what was altered.
 data Options { tree: cli.File }
 
 Options is cli.Cli { tree as "TREE" }
 
 // The exit codes, apart from 0.
+const unfinished: u8 = 1
 const refused: u8 = 2  // Nothing was altered.
 const output_lost: u8 = 3
 
 fn run(options: Options) -> u8 {
-  tree = scan.read_tree(io.Folder.open_to_read(options.tree.path()))
-  io.write_stdout(report.inventory(tree)) catch e {
+  top = io.Folder.open_to_edit(options.tree.path())
+  tree = scan.read_tree(top)
+  steps = plan.steps_for(tree)
+
+  var done: Size = 0
+  apply.take_steps(top, tree, steps, edit done) catch e {
+    _ = print(report.changes(tree, steps[..done], steps.get(done)))
+    return io.report(unfinished, "normalize-tree: stopped before the end: {e}")
+  }
+
+  changes = report.changes(tree, steps)
+  print("{report.inventory(plan.outcome(tree, steps))}\n{changes}")
+}
+
+// Returns the exit code.
+fn print(text: Str) -> u8 {
+  io.write_stdout(text) catch e {
     return io.report(output_lost, "normalize-tree: the report was lost: {e}")
   }
 

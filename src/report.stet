@@ -1,5 +1,6 @@
 // What the program prints. Fields are separated by tabs.
 import system
+import ./plan { Action, Step }
 import ./times
 import ./tree { Mode, Node, Tree }
 
@@ -23,6 +24,35 @@ fn inventory_line(path: Str, node: Node) -> Text {
   }
 
   "{node.kind.name}\t{mode}\t{times.text(node.modified)}\t{size}\t{path_text(path)}{ending}\n"
+}
+
+// Lists what the steps altered in `tree`, sorted by path. `failed` is a step that may be half done.
+pub fn changes(tree: Tree, done: [Step], failed: read Step? = none) -> Text {
+  var by_node = List.filled(tree.nodes.size, List<Change>())
+  for step in done {
+    by_node[step.node].append(changes_of(tree.nodes[step.node], step.action))
+  }
+
+  if failed is some(step) { by_node[step.node].push(Change { what: "failed" }) }
+
+  var text = "Changes\n"
+  for path, index in tree.by_path {
+    for change in by_node[index] {
+      text.add("{change.what}\t{path_text(path)}")
+      if change.values is some((from, to)) { text.add("\t{from}\t{to}") }
+      text.add("\n")
+    }
+  }
+
+  text
+}
+
+data Change { what: Text, values: (Text, Text)? = none }
+
+fn changes_of(node: Node, action: Action) -> List<Change> {
+  match action {
+    :set_mode(mode) => [Change { what: "mode", values: (mode_text(node.mode), mode_text(mode)) }]
+  }
 }
 
 fn mode_text(mode: Mode) -> Text { mode.to_radix(8, 4) }

@@ -1,0 +1,28 @@
+import system { FakeDisk }
+import ./fixtures { details, file, folder, hard_link }
+import ./scan
+
+with Fs, Disk, FileInfo, FileControl = FakeDisk.new()
+
+// Scans a tree that holds just the file t/a.
+fn scanned() -> (io.Folder, Node) {
+  folder("t")
+  file("t/a", mode: 0o600)
+  top = io.Folder.open_to_edit("/t")
+  node = copy scan.read_tree(top).nodes[1]
+  (top, node)
+}
+
+test "a file that gained a hard link after the scan isn't altered" {
+  (top, node) = scanned()
+  hard_link("outside", "t/a")
+  expect set_mode(top, node, 0o644) fails NotAltered { reason: :shared, .. }
+  expect details("outside").mode == 0o600
+}
+
+test "a file that took another's place after the scan isn't altered" {
+  (top, node) = scanned()
+  file("t/a", mode: 0o400)
+  expect set_mode(top, node, 0o644) fails NotAltered { reason: :replaced, .. }
+  expect details("t/a").mode == 0o400
+}

@@ -1,0 +1,41 @@
+// The standard modes.
+import system { FileKind }
+import ./tree { Mode }
+
+pub fn standard(kind: FileKind, mode: Mode) -> Mode {
+  claim if kind is :folder { result == 0o755 }
+  claim if kind is :file {
+    result == if (mode & 0o111) == 0 { 0o644 } else { 0o755 }
+  }
+
+  // Nobody loses the right to read or run a file.
+  claim if kind is :file | :folder { (mode & 0o555 & result) == (mode & 0o555) }
+
+  // Only the owner may write, and nothing runs with another user's rights.
+  claim if kind is :file | :folder { (result & 0o7022) == 0 }
+
+  // No device is opened up.
+  claim if kind is :char_device | :block_device { result == mode }
+
+  match kind {
+    :folder => 0o755
+    :file => if (mode & 0o111) == 0 { 0o644 } else { 0o755 }
+    :pipe | :socket => 0o644
+    // A link has no mode of its own, and a device's says who may use the hardware.
+    :link | :char_device | :block_device | :unknown => mode
+  }
+}
+
+pub proof fn standard_modes_stay(kind: FileKind, mode: Mode) {
+  claim standard(kind, standard(kind, mode)) == standard(kind, mode)
+}
+
+test standard {
+  :folder, 0o1777      => 0o755
+  :file, 0o600         => 0o644
+  :file, 0o444         => 0o644
+  :file, 0o4711        => 0o755
+  :file, 0o610         => 0o755
+  :pipe, 0o600         => 0o644
+  :block_device, 0o660 => 0o660
+}
