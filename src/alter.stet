@@ -4,12 +4,14 @@ import io
 import system
 import unix { Metadata }
 import ./report
+import ./times { Time }
 import ./tree { Identity, Mode, Node }
 
 pub table Reason | message: Str {
   replaced       | "something else took its place during the run"
   shared         | "it has a hard link outside the tree"
   mode_not_kept  | "this disk can't store its standard mode"
+  time_not_kept  | "this disk can't store its new time"
 }
 
 pub data NotAltered { path: Text, reason: Reason }
@@ -29,6 +31,29 @@ pub fn set_mode(top: io.Folder, node: Node, mode: Mode) {
     file_details.set_metadata(top, path, mode: mode)
     if look(top, path).mode != mode { fail NotAltered { path, reason: :mode_not_kept } }
   }
+}
+
+pub fn set_times(top: io.Folder, node: Node, modified: Time, accessed: Time) {
+  for path in node.paths {
+    now = look(top, path)
+    if has_times(now, modified, accessed) { continue }
+    confirm_own(now, node, path)
+    file_details.set_metadata(
+      top,
+      path,
+      modified: times.to_file_time(modified),
+      accessed: times.to_file_time(accessed),
+    )
+
+    // A disk that can't store a time keeps another without a word, and that may be a later one.
+    if not has_times(look(top, path), modified, accessed) {
+      fail NotAltered { path, reason: :time_not_kept }
+    }
+  }
+}
+
+fn has_times(now: Metadata, modified: Time, accessed: Time) -> Bool {
+  times.of(now.modified) == modified and times.of(now.accessed) == accessed
 }
 
 // Fails unless this is still the file that was scanned, and the tree has all of its names.

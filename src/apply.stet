@@ -10,6 +10,7 @@ pub fn take_steps(top: io.Folder, tree: Tree, steps: [Step], edit done: Size) {
     node = tree.nodes[step.node]
     match step.action {
       :set_mode(mode) => alter.set_mode(top, node, mode)
+      :set_times(modified, accessed) => alter.set_times(top, node, modified, accessed)
     }
 
     done += 1

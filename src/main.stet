@@ -1,25 +1,39 @@
-// normalize-tree TREE
+// normalize-tree TREE [--cutoff TIME]
 import cli
+import error
 import io
+import settings
 import ./apply
+import ./cutoff { Cutoff }
 import ./plan
 import ./report
 import ./scan
 
 // Gives a release folder standard file details, and prints its inventory and what was altered.
-data Options { tree: cli.File }
+data Options {
+  tree: cli.File,
+  cutoff: Cutoff?,  // the latest time to allow, if it isn't $SOURCE_DATE_EPOCH
+}
 
-Options is cli.Cli { tree as "TREE" }
+Options is cli.Cli { tree as "TREE", cutoff as "--cutoff TIME" }
 
 // The exit codes, apart from 0.
 const unfinished: u8 = 1
 const refused: u8 = 2  // Nothing was altered.
 const output_lost: u8 = 3
 
+fn cutoff_from_environment() -> Cutoff {
+  text = settings.text("SOURCE_DATE_EPOCH")
+    else fail error.other("give --cutoff, or set SOURCE_DATE_EPOCH")
+
+  cutoff.parse(text) else fail error.other("SOURCE_DATE_EPOCH has to be whole seconds since 1970")
+}
+
 fn run(options: Options) -> u8 {
+  latest = (options.cutoff else cutoff_from_environment()).time()
   top = io.Folder.open_to_edit(options.tree.path())
   tree = scan.read_tree(top)
-  steps = plan.steps_for(tree)
+  steps = plan.steps_for(tree, latest)
 
   var done: Size = 0
   apply.take_steps(top, tree, steps, edit done) catch e {

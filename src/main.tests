@@ -1,9 +1,12 @@
 // These tests run the real main on a simulated machine, where the tree is /t.
+import system { FileTime }
 import server/scenarios { CommandResult, main_host, run_command, start_command }
-import ./fixtures { details, early, file, folder, hard_link, link, set_all_times, set_mode }
+import ./fixtures {
+  cutoff, details, early, file, folder, hard_link, late, link, set_all_times, set_mode, set_time,
+}
 
 fn with_tree(scene: fn()) {
-  scenarios.run(main, autostart: false, () => {
+  scenarios.run(main, autostart: false, settings: ["SOURCE_DATE_EPOCH={cutoff}"], () => {
     folder("t")
     scene()
   })
@@ -15,6 +18,10 @@ fn changes_by(arguments: Str) -> List<Text> {
   expect ended.exit_code == 0 and ended.stderr == ""
   (_, changes) = ended.stdout.cut_text("\nChanges\n")
   (changes else panic("there's no list of changes")).lines().map(line => "{line}")
+}
+
+fn refusal(message: Str) -> CommandResult {
+  CommandResult { exit_code: 2, stderr: "normalize-tree: {message}\n" }
 }
 
 test "the inventory is sorted by path, and shows both kinds of link" with scenarios {
@@ -69,6 +76,7 @@ test "modes become standard, and each name that's affected is listed" with scena
     hard_link("t/start", "t/bin/run")
     file("t/notes", mode: 0o600)
     file("t/plain")
+    set_all_times("t", early)
     expect changes_by("/t") == [
       "mode\tbin\t2700\t0755",
       "mode\tbin/run\t4750\t0755",
@@ -91,5 +99,41 @@ test "a disk that ignores a mode stops the run" with scenarios {
       stdout: "Changes\nfailed\ta\n",
       stderr: "normalize-tree: stopped before the end: a: this disk can't store its standard mode\n",
     }
+  })
+}
+
+test "late times go back to the cutoff, and the others stay to the nanosecond" with scenarios {
+  with_tree(() => {
+    for name in ["at", "before", "just_after"] { file("t/{name}") }
+    link("t/link", "before")
+    set_time("t", early)
+    set_time("t/at", cutoff)
+    set_time("t/before", cutoff - 1, 999_999_999)
+    set_time("t/just_after", cutoff, 1)
+    set_time("t/link", late)
+    expect changes_by("/t") == [
+      "modified\tjust_after\t2023-11-14T22:13:20.000000001Z\t2023-11-14T22:13:20Z",
+      "accessed\tjust_after\t2023-11-14T22:13:20.000000001Z\t2023-11-14T22:13:20Z",
+      "modified\tlink\t2027-01-15T08:00:00Z\t2023-11-14T22:13:20Z",
+      "accessed\tlink\t2027-01-15T08:00:00Z\t2023-11-14T22:13:20Z",
+    ]
+
+    expect details("t/link").modified == FileTime.from_seconds(cutoff)
+    expect details("t/before").modified == FileTime.from_seconds(cutoff - 1, 999_999_999)
+    expect details("t").accessed == FileTime.from_seconds(early)
+    expect changes_by("/t") == []
+  })
+}
+
+test "the cutoff comes from --cutoff, or else from SOURCE_DATE_EPOCH" with scenarios {
+  scenarios.run(main, autostart: false, () => {
+    folder("t")
+    expect run_command("/t") == refusal("give --cutoff, or set SOURCE_DATE_EPOCH")
+    expect run_command("SOURCE_DATE_EPOCH=soon /t")
+      == refusal("SOURCE_DATE_EPOCH has to be whole seconds since 1970")
+
+    expect run_command("/t --cutoff soon").exit_code == 2
+    _ = changes_by("SOURCE_DATE_EPOCH=5 /t --cutoff 2020-09-13T12:26:40Z")
+    expect details("t").modified == FileTime.from_seconds(early)
   })
 }

@@ -1,7 +1,7 @@
 // What the program prints. Fields are separated by tabs.
 import system
 import ./plan { Action, Step }
-import ./times
+import ./times { Time }
 import ./tree { Mode, Node, Tree }
 
 // Lists every path in order. It leaves out what differs from one machine to the next, such as
@@ -52,6 +52,16 @@ data Change { what: Text, values: (Text, Text)? = none }
 fn changes_of(node: Node, action: Action) -> List<Change> {
   match action {
     :set_mode(mode) => [Change { what: "mode", values: (mode_text(node.mode), mode_text(mode)) }]
+    :set_times(modified, accessed) => time_change("modified", node.modified, modified)
+      + time_change("accessed", node.accessed, accessed)
+  }
+}
+
+fn time_change(what: Str, from: Time, to: Time) -> List<Change> {
+  if from == to {
+    []
+  } else {
+    [Change { what, values: (times.text(from), times.text(to)) }]
   }
 }
 
