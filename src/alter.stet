@@ -8,7 +8,7 @@ import ./times { Time }
 import ./tree { Identity, Mode, Node }
 
 pub table Reason | message: Str {
-  replaced       | "something else took its place during the run"
+  changed        | "another program changed it during the run"
   shared         | "it has a hard link outside the tree"
   mode_not_kept  | "this disk can't store its standard mode"
   time_not_kept  | "this disk can't store its new time"
@@ -58,12 +58,12 @@ fn has_times(now: Metadata, modified: Time, accessed: Time) -> Bool {
 
 // Fails unless this is still the file that was scanned, and the tree has all of its names.
 fn confirm_own(now: Metadata, node: Node, path: Str) {
-  if Identity.of(now) != node.identity { fail NotAltered { path, reason: :replaced } }
+  if Identity.of(now) != node.identity { fail NotAltered { path, reason: :changed } }
   if now.kind is not :folder and now.links > node.paths.size {
     fail NotAltered { path, reason: :shared }
   }
 }
 
-fn look(top: io.Folder, path: Str) -> Metadata {
+pub fn look(top: io.Folder, path: Str) -> Metadata {
   file_details.metadata_in(top, path) else fail top.error(path, :missing)
 }

@@ -23,6 +23,6 @@ test "a file that gained a hard link after the scan isn't altered" {
 test "a file that took another's place after the scan isn't altered" {
   (top, node) = scanned()
   file("t/a", mode: 0o400)
-  expect set_mode(top, node, 0o644) fails NotAltered { reason: :replaced, .. }
+  expect set_mode(top, node, 0o644) fails NotAltered { reason: :changed, .. }
   expect details("t/a").mode == 0o400
 }

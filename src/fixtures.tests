@@ -53,3 +53,5 @@ pub fn set_all_times(top: Str, seconds: Int) {
 pub fn details(path: Str) -> Metadata {
   file_details.metadata_in(root(), path) else panic("{path} is missing")
 }
+
+pub fn contents(path: Str) -> Text { root().read_text(path) }

@@ -32,17 +32,17 @@ fn cutoff_from_environment() -> Cutoff {
 fn run(options: Options) -> u8 {
   latest = (options.cutoff else cutoff_from_environment()).time()
   top = io.Folder.open_to_edit(options.tree.path())
-  tree = scan.read_tree(top)
-  steps = plan.steps_for(tree, latest)
+  var tree = scan.read_tree(top)
+  planned = plan.make(tree, latest)
 
-  var done: Size = 0
-  apply.take_steps(top, tree, steps, edit done) catch e {
-    _ = print(report.changes(tree, steps[..done], steps.get(done)))
+  var progress = apply.Progress {}
+  apply.carry_out(top, edit tree, planned, edit progress) catch e {
+    _ = print(report.changes(tree, progress.done, progress.altering))
     return io.report(unfinished, "normalize-tree: stopped before the end: {e}")
   }
 
-  changes = report.changes(tree, steps)
-  print("{report.inventory(plan.outcome(tree, steps))}\n{changes}")
+  changes = report.changes(tree, planned)
+  print("{report.inventory(planned.outcome(tree))}\n{changes}")
 }
 
 // Returns the exit code.

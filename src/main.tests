@@ -2,7 +2,8 @@
 import system { FileTime }
 import server/scenarios { CommandResult, main_host, run_command, start_command }
 import ./fixtures {
-  cutoff, details, early, file, folder, hard_link, late, link, set_all_times, set_mode, set_time,
+  contents, cutoff, details, early, file, folder, hard_link, late, link, paths_in, set_all_times,
+  set_mode, set_time,
 }
 
 fn with_tree(scene: fn()) {
@@ -94,6 +95,7 @@ test "a disk that ignores a mode stops the run" with scenarios {
   with_tree(() => {
     main_host().edit_disk(disk => disk.fixed_mode = 0o777)
     file("t/a")
+    set_all_times("t", early)
     expect run_command("/t") == CommandResult {
       exit_code: 1,
       stdout: "Changes\nfailed\ta\n",
@@ -135,5 +137,73 @@ test "the cutoff comes from --cutoff, or else from SOURCE_DATE_EPOCH" with scena
     expect run_command("/t --cutoff soon").exit_code == 2
     _ = changes_by("SOURCE_DATE_EPOCH=5 /t --cutoff 2020-09-13T12:26:40Z")
     expect details("t").modified == FileTime.from_seconds(early)
+  })
+}
+
+test "a file with a hard link outside gets one copy for all its names in the tree" with scenarios {
+  with_tree(() => {
+    file("store", "contents", mode: 0o444)
+    folder("t/d")
+    hard_link("t/a", "store")
+    hard_link("t/d/b", "store")
+    set_mode("t/d", 0o555)
+    set_all_times("t", early)
+    was = details("store")
+    expect changes_by("/t") == [
+      "copied\ta",
+      "mode\ta\t0444\t0644",
+      "mode\td\t0555\t0755",
+      "copied\td/b",
+      "mode\td/b\t0444\t0644",
+    ]
+
+    now = details("store")
+    expect (now.mode, now.modified, now.links) == (0o444, was.modified, 1)
+    expect details("t/a").inode == details("t/d/b").inode and details("t/a").inode != now.inode
+    for path in ["t", "t/a", "t/d"] { expect details(path).modified == was.modified }
+    expect changes_by("/t") == []
+    expect paths_in("t") == ["t", "t/a", "t/d", "t/d/b"]
+    expect contents("t/a") == "contents" and contents("store") == "contents"
+  })
+}
+
+test "a file with a hard link outside stays shared if it needn't be altered" with scenarios {
+  with_tree(() => {
+    file("store")
+    hard_link("t/a", "store")
+    set_all_times("t", early)
+    expect changes_by("/t") == [] and details("store").links == 2
+  })
+}
+
+test "if there's no room for the copies, nothing is replaced or left behind" with scenarios {
+  with_tree(() => {
+    for name in ["a", "b"] {
+      file(name, "x".repeat(1000), mode: 0o600)
+      hard_link("t/{name}", name)
+    }
+
+    set_all_times("t", early)
+    main_host().edit_disk(disk => disk.free_bytes = 1500)
+    ended = run_command("/t")
+    expect ended.exit_code == 1 and ended.stdout == "Changes\n"
+    expect ended.stderr.contains(`stopped before the end: "/t/b"`)
+    expect details("a").links == 2 and details("b").links == 2
+    expect details("t").modified == FileTime.from_seconds(early)
+    expect paths_in("t") == ["t", "t/a", "t/b"]
+  })
+}
+
+test "what a killed run left is removed, but nobody else's files are" with scenarios {
+  with_tree(() => {
+    folder("t/.normalize-tree-staging")
+    file("t/.normalize-tree-staging/0-0")
+    set_all_times("t", early)
+    expect changes_by("/t") == ["removed\t.normalize-tree-staging"] and paths_in("t") == ["t"]
+
+    folder("t/.normalize-tree-staging")
+    file("t/.normalize-tree-staging/diary", "mine")
+    expect run_command("/t").exit_code == 1
+    expect contents("t/.normalize-tree-staging/diary") == "mine"
   })
 }

@@ -1,8 +1,8 @@
 // What the program prints. Fields are separated by tabs.
 import system
-import ./plan { Action, Step }
+import ./plan { Action, Plan }
 import ./times { Time }
-import ./tree { Mode, Node, Tree }
+import ./tree { Mode, Node, Tree, staging_name }
 
 // Lists every path in order. It leaves out what differs from one machine to the next, such as
 // owners, inode numbers and the sizes of folders.
@@ -26,16 +26,18 @@ fn inventory_line(path: Str, node: Node) -> Text {
   "{node.kind.name}\t{mode}\t{times.text(node.modified)}\t{size}\t{path_text(path)}{ending}\n"
 }
 
-// Lists what the steps altered in `tree`, sorted by path. `failed` is a step that may be half done.
-pub fn changes(tree: Tree, done: [Step], failed: read Step? = none) -> Text {
+// Lists what `done` altered in `tree`, sorted by path. The node `failed` may be half done.
+pub fn changes(tree: Tree, done: Plan, failed: Size? = none) -> Text {
   var by_node = List.filled(tree.nodes.size, List<Change>())
-  for step in done {
+  for replacement in done.replacements { by_node[replacement.node].push(Change { what: "copied" }) }
+  for step in done.folder_modes + done.details {
     by_node[step.node].append(changes_of(tree.nodes[step.node], step.action))
   }
 
-  if failed is some(step) { by_node[step.node].push(Change { what: "failed" }) }
+  if failed is some(node) { by_node[node].push(Change { what: "failed" }) }
 
   var text = "Changes\n"
+  if done.removes_leftover { text.add("removed\t{staging_name}\n") }
   for path, index in tree.by_path {
     for change in by_node[index] {
       text.add("{change.what}\t{path_text(path)}")

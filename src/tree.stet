@@ -3,6 +3,19 @@ import system { FileKind }
 import unix { Metadata }
 import ./times { Time }
 
+// The folder at the top of a tree where a run prepares replacements. It's no part of the release.
+pub const staging_name = ".normalize-tree-staging"
+
+pub fn parent_of(path: Str) -> Str {
+  (parent, name) = path.cut_last('/')
+  if name is none { "" } else { parent }
+}
+
+test parent_of {
+  "a"     => ""
+  "a/b/c" => "a/b"
+}
+
 pub type Mode = Int where 0 <= it <= 0o7777
 
 // What tells one file on the machine from another.
@@ -27,12 +40,18 @@ pub data Node {
 
 pub fn Node.path(self) -> Str { @paths[0] }
 
+// Whether altering it would also alter what some other path names.
+pub fn Node.is_shared(self) -> Bool { @kind is not :folder and @link_count > @paths.size }
+
+pub fn Node.can_be_copied(self) -> Bool { @kind is :file | :link | :pipe }
+
 // What a scan saw at one path.
 pub data Entry { path: Text, metadata: Metadata, target: Text }
 
 pub data Tree {
   nodes: List<Node>,
-  by_path: Map<Text, Size>,  // each path's position in `nodes`, sorted by path
+  by_path: Map<Text, Size>,    // each path's position in `nodes`, sorted by path
+  has_leftover: Bool = false,  // whether a run that was killed left its staging folder
 }
 
 pub fn Tree.of(take entries: List<Entry>) -> Tree {

@@ -1,0 +1,83 @@
+// Makes a new file that can take the place of one in the tree.
+import file_details
+import io
+import system
+import unix { FileControl, FileInfo, Metadata }
+import ./times
+import ./tree { Node }
+
+// Makes `name` in `into`, with the node's contents, permissions and times.
+pub fn make(top: io.Folder, node: Node, into: io.Folder, name: Str) {
+  original = file_details.metadata_in(top, node.path()) else fail top.error(node.path(), :missing)
+  match node.kind {
+    :file => copy_file(top, node.path(), into, name)
+    :link => {
+      target = system.raw_name_bytes(node.target)
+      made = FileControl.any_link_in(target, into.handle, name)
+      if made is :failed(reason) { fail top.error(node.path(), reason) }
+      copy_owner(original, into, name)
+    }
+    :pipe => {
+      made = FileControl.make_pipe_in(into.handle, name, 0o600)
+      if made is :failed(reason) { fail top.error(node.path(), reason) }
+      copy_owner(original, into, name)
+    }
+    :folder | :socket | :char_device | :block_device | :unknown =>
+      panic("a plan only copies what `can_be_copied` allows")
+  }
+
+  // The copy may have another owner, so it never gets the set-user-ID or set-group-ID bit.
+  file_details.set_metadata(
+    into,
+    name,
+    mode: if node.kind is :link { none } else { node.mode & 0o777 },
+    modified: times.to_file_time(node.modified),
+    accessed: times.to_file_time(node.accessed),
+  )
+}
+
+fn copy_file(top: io.Folder, path: Str, into: io.Folder, name: Str) {
+  original = top.open(path)
+  replica = into.create_new(name, replacing: path, replacing_in: top)
+  var size: Size = 0
+  original.read_with(piece => {
+    // Skipping zeros keeps a sparse file, such as a disk image, from filling the disk.
+    if piece.any(byte => byte != 0) { replica.write_at(size, piece) }
+    size += piece.size
+  })
+
+  replica.resize(size)
+  copy_attributes(original, replica)
+  replica.close()
+}
+
+// `create_new` copies most extended attributes, but a write clears a program's capabilities.
+fn copy_attributes(original: io.File, replica: io.File) {
+  for bytes in file_details.attributes(original) {
+    name = bytes.utf8() else fail original.error(:not_utf8)
+    value = match FileInfo.get_attribute(original.handle, name) {
+      :ok(value) => value
+      :failed(reason) => fail original.error(reason)
+    }
+
+    if FileInfo.get_attribute(replica.handle, name) is :ok(copied) and copied == value { continue }
+    if FileControl.set_attribute(replica.handle, name, value) is :failed(reason) {
+      fail original.error(reason)
+    }
+  }
+}
+
+// Keeps the group and the owner where this user may, as `create_new` does for a regular file.
+fn copy_owner(original: Metadata, into: io.Folder, name: Str) {
+  file_details.set_metadata(
+    into,
+    name,
+    group: original.group,
+  ) catch io.Error { reason: :denied, .. } {}
+
+  file_details.set_metadata(
+    into,
+    name,
+    user: original.user,
+  ) catch io.Error { reason: :denied, .. } {}
+}

@@ -1,0 +1,72 @@
+#!/usr/bin/env python3
+# Tests what only a real disk shows of a copy: holes, attributes, owners, pipes and sockets.
+import os
+import socket
+import struct
+import subprocess
+
+CUTOFF = 1_700_000_000
+
+
+def run(tree):
+    command = [os.environ["PROGRAM"], tree, "--cutoff", str(CUTOFF)]
+    return subprocess.run(command, capture_output=True, text=True)
+
+
+def details(path):
+    stat = os.lstat(path)
+    return stat.st_ino, stat.st_mode, stat.st_mtime_ns, stat.st_uid, stat.st_gid, stat.st_size
+
+
+def attributes(path):
+    return {name: os.getxattr(path, name) for name in os.listxattr(path)}
+
+
+os.makedirs("store")
+os.makedirs("tree")
+data = os.urandom(3_000_000)
+with open("store/program", "wb") as file:
+    file.write(data)
+with open("store/image", "wb") as file:
+    file.seek(100_000_000)
+    file.write(b"middle")
+    file.truncate(200_000_000)
+os.mkfifo("store/pipe", 0o600)
+os.symlink("/nowhere", "store/link")
+names = os.listdir("store")
+
+if os.getuid() == 0:
+    for name in names:
+        os.lchown(f"store/{name}", 1234, 5678)
+    may_bind_low_ports = struct.pack("<5I", 0x02000001, 1 << 10, 0, 0, 0)
+    os.setxattr("store/program", "security.capability", may_bind_low_ports)
+os.setxattr("store/program", "user.origin", b"build 7")
+os.chmod("store/program", 0o4555)
+
+for name in names:
+    os.link(f"store/{name}", f"tree/{name}", follow_symlinks=False)
+before = {name: details(f"store/{name}") for name in names}
+
+ended = run("tree")
+assert ended.returncode == 0, ended.stderr
+for name in names:
+    assert details(f"store/{name}") == before[name], name
+    inode, _, modified, *rest = details(f"tree/{name}")
+    assert inode != before[name][0] and modified == CUTOFF * 10**9, name
+    assert tuple(rest) == before[name][3:], name
+
+assert sorted(os.listdir("tree")) == sorted(names)
+assert open("tree/program", "rb").read() == data
+assert attributes("tree/program") == attributes("store/program")
+assert os.stat("tree/program").st_mode & 0o7777 == 0o755
+assert subprocess.run(["cmp", "store/image", "tree/image"]).returncode == 0
+assert os.stat("tree/image").st_blocks * 512 < 10_000_000
+assert os.readlink("tree/link") == "/nowhere"
+
+# A socket can't be copied, so the run is refused before it alters anything.
+os.makedirs("sockets", 0o700)
+socket.socket(socket.AF_UNIX).bind("outside.sock")
+os.link("outside.sock", "sockets/inside.sock")
+ended = run("sockets")
+assert ended.returncode == 2 and "inside.sock: it has a hard link outside" in ended.stderr, ended
+assert os.stat("sockets").st_mode & 0o777 == 0o700
