@@ -1,0 +1,41 @@
+// The one way to write a link from one place in a tree to another.
+
+// Returns the shortest relative path from `folder` to `entry`, which are both paths in the tree.
+pub fn relative(folder: Str, entry: Str) -> Text {
+  way = route(names_of(folder), names_of(entry))
+  names = List<Text>.filled(way.ups, "..") + way.downs
+  if names.is_empty() { "." } else { names.join("/") }
+}
+
+fn names_of(path: Str) -> List<Text> {
+  if path.is_empty() { [] } else { path.split('/').map(name => "{name}") }
+}
+
+data Route { ups: Size, downs: List<Text> }
+
+fn route(from: [Text], to: [Text]) -> Route {
+  // It never climbs out of the tree, so it doesn't depend on where that is.
+  claim result.ups <= from.size
+
+  // It arrives.
+  claim from[..from.size - result.ups] + result.downs == to
+
+  // It doesn't go back down into a folder that it has left, so no route is shorter.
+  claim if result.ups > 0 and result.downs.size > 0 {
+    result.downs[0] != from[from.size - result.ups]
+  }
+
+  var common = 0
+  while common < from.size and common < to.size and from[common] == to[common] { common += 1 }
+  Route { ups: from.size - common, downs: copy to[common..] }
+}
+
+test relative {
+  "", ""           => "."
+  "", "a/b"        => "a/b"
+  "a/b", "a/b"     => "."
+  "a/b", ""        => "../.."
+  "a/b", "a/c/d"   => "../c/d"
+  "lib", "lib64/x" => "../lib64/x"
+  "a/b", "c/b"     => "../../c/b"
+}
