@@ -37,7 +37,11 @@ fn replace_all(
   edit progress: Progress,
 ) {
   staged = staging.create(top)
-  for number, replacement in replacements { staged.add(top, number, tree.nodes[replacement.node]) }
+  for number, replacement in replacements {
+    node = tree.nodes[replacement.node]
+    staged.add(top, number, node, replacement.new_target else node.target)
+  }
+
   staged.sync()
 
   for number, replacement in replacements {

@@ -55,3 +55,7 @@ pub fn details(path: Str) -> Metadata {
 }
 
 pub fn contents(path: Str) -> Text { root().read_text(path) }
+
+pub fn target(path: Str) -> Text {
+  system.decode_file_name(file_details.link_target_in(root(), path))
+}

@@ -5,6 +5,8 @@ import io
 import settings
 import ./apply
 import ./cutoff { Cutoff }
+import ./links
+import ./locate { Site }
 import ./plan
 import ./report
 import ./scan
@@ -33,7 +35,11 @@ fn run(options: Options) -> u8 {
   latest = (options.cutoff else cutoff_from_environment()).time()
   top = io.Folder.open_to_edit(options.tree.path())
   var tree = scan.read_tree(top)
-  planned = plan.make(tree, latest)
+  site = Site.of(options.tree.path())
+
+  var warnings = List<Text>()
+  planned = plan.make(tree, latest, links.new_targets(site, tree, edit warnings))
+  for warning in warnings { io.print_error("normalize-tree: warning: {warning}") }
 
   var progress = apply.Progress {}
   apply.carry_out(top, edit tree, planned, edit progress) catch e {

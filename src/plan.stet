@@ -9,7 +9,7 @@ pub type Action = set_mode(Mode) | set_times(modified: Time, accessed: Time)
 
 // In each of these, `node` is a position in the tree's nodes.
 pub data Step { node: Size, action: Action }
-pub data Replacement { node: Size }
+pub data Replacement { node: Size, new_target: Text? }
 
 // The parts are carried out in this order.
 pub data Plan {
@@ -31,11 +31,16 @@ pub CannotCopy is Shown {
   }
 }
 
-pub fn make(tree: Tree, cutoff: Time) -> Plan {
+// `new_targets` is by position in the tree's nodes.
+pub fn make(tree: Tree, cutoff: Time, new_targets: Map<Size, Text>) -> Plan {
   var plan = Plan { removes_leftover: tree.has_leftover }
   for index, node in tree.nodes {
     work = work_for(node, min(node.modified, cutoff), cutoff)
-    if work.is_replaced { plan.replacements.push(Replacement { node: index }) }
+    new_target = new_targets.get(index)
+    if work.needs_copy or new_target is not none {
+      plan.replacements.push(Replacement { node: index, new_target })
+    }
+
     for action in work.actions {
       is_folder_mode = node.kind is :folder and action is :set_mode(_)
       edit steps = if is_folder_mode { plan.folder_modes } else { plan.details }
@@ -46,12 +51,12 @@ pub fn make(tree: Tree, cutoff: Time) -> Plan {
   plan
 }
 
-data Work { is_replaced: Bool, actions: List<Action> }
+data Work { needs_copy: Bool, actions: List<Action> }
 
 fn work_for(node: Node, modified: Time, cutoff: Time) -> Work {
   // A file with hard links elsewhere is only altered if it gets its own copy.
   claim if succeeds and node.kind is not :folder and node.link_count > node.paths.size {
-    result.is_replaced == (result.actions.size > 0)
+    result.needs_copy == (result.actions.size > 0)
   }
 
   var actions = List<Action>()
@@ -65,13 +70,17 @@ fn work_for(node: Node, modified: Time, cutoff: Time) -> Work {
     actions.push(:set_times(modified, accessed))
   }
 
-  is_replaced = node.is_shared() and not actions.is_empty()
-  if is_replaced and not node.can_be_copied() { fail CannotCopy { path: node.path() } }
-  Work { is_replaced, actions }
+  needs_copy = node.is_shared() and not actions.is_empty()
+  if needs_copy and not node.can_be_copied() { fail CannotCopy { path: node.path() } }
+  Work { needs_copy, actions }
 }
 
 // Returns the tree as an inventory shows it once the plan has been carried out.
 pub fn Plan.outcome(self, take tree: Tree) -> Tree {
+  for replacement in @replacements {
+    if replacement.new_target is some(target) { tree.nodes[replacement.node].target = target }
+  }
+
   for step in @folder_modes + @details {
     edit node = tree.nodes[step.node]
     match step.action {

@@ -6,14 +6,13 @@ import unix { FileControl, FileInfo, Metadata }
 import ./times
 import ./tree { Node }
 
-// Makes `name` in `into`, with the node's contents, permissions and times.
-pub fn make(top: io.Folder, node: Node, into: io.Folder, name: Str) {
+// Makes `name` in `into`, with the node's contents, permissions and times. A link gets `target`.
+pub fn make(top: io.Folder, node: Node, target: Str, into: io.Folder, name: Str) {
   original = file_details.metadata_in(top, node.path()) else fail top.error(node.path(), :missing)
   match node.kind {
     :file => copy_file(top, node.path(), into, name)
     :link => {
-      target = system.raw_name_bytes(node.target)
-      made = FileControl.any_link_in(target, into.handle, name)
+      made = FileControl.any_link_in(system.raw_name_bytes(target), into.handle, name)
       if made is :failed(reason) { fail top.error(node.path(), reason) }
       copy_owner(original, into, name)
     }

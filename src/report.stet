@@ -29,7 +29,19 @@ fn inventory_line(path: Str, node: Node) -> Text {
 // Lists what `done` altered in `tree`, sorted by path. The node `failed` may be half done.
 pub fn changes(tree: Tree, done: Plan, failed: Size? = none) -> Text {
   var by_node = List.filled(tree.nodes.size, List<Change>())
-  for replacement in done.replacements { by_node[replacement.node].push(Change { what: "copied" }) }
+  for replacement in done.replacements {
+    by_node[replacement.node].push(
+      if replacement.new_target is some(target) {
+        Change {
+          what: "target",
+          values: (escaped(tree.nodes[replacement.node].target), escaped(target)),
+        }
+      } else {
+        Change { what: "copied" }
+      }
+    )
+  }
+
   for step in done.folder_modes + done.details {
     by_node[step.node].append(changes_of(tree.nodes[step.node], step.action))
   }

@@ -15,10 +15,10 @@ pub fn create(top: io.Folder) -> Staging {
 }
 
 // Makes one replacement, with a name for each of the node's paths, so that they stay one file.
-pub fn Staging.add(self, top: io.Folder, number: Size, node: Node) {
+pub fn Staging.add(self, top: io.Folder, number: Size, node: Node, target: Str) {
   first = staged_name(number, 0)
   {
-    replicas.make(top, node, @folder, first)
+    replicas.make(top, node, target, @folder, first)
     for at in 1..node.paths.size {
       file_details.make_hard_link_in(@folder, first, staged_name(number, at))
     }

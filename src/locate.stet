@@ -1,0 +1,63 @@
+// Follows paths that begin in the tree. One may leave it and come back, as an absolute path does,
+// so this also looks at the names outside that are on its way.
+import file_details { LastLink }
+import io
+import system
+import ./resolve { Found }
+import ./tree { Tree }
+
+// Where a tree is on this machine.
+pub type Site { top: Text }
+
+pub fn Site.of(top: Path) -> Site { Site { top: io.real_path(top).trim_suffix("/") } }
+
+pub type Lead =
+  | inside(path: Text)
+  | broken   // It gets stuck in the tree, as at a missing name or in a loop of links.
+  | outside  // It ends outside the tree, whether or not anything is there.
+
+// Follows `path` from `folder`, which is a path in the tree.
+pub fn Site.locate(self, tree: Tree, folder: Str, path: Str, last: LastLink) -> Lead {
+  start = if folder.is_empty() { @top } else { "{@top}/{folder}" }
+  match resolve.resolve(start, path, last, real => @look(tree, real)) {
+    :reached(real) => if @path_in_tree(real) is some(found) { :inside(found) } else { :outside }
+    :stuck_at(real) => if @path_in_tree(real) is none { :outside } else { :broken }
+  }
+}
+
+fn Site.path_in_tree(self, real: Str) -> Text? {
+  rest = try real.strip_prefix(@top)
+  if rest.is_empty() { "" } else { try rest.strip_prefix("/") }
+}
+
+fn Site.look(self, tree: Tree, real: Str) -> Found {
+  path = @path_in_tree(real) else return look_outside(real)
+  index = tree.by_path.get(path) else return :nothing
+  node = tree.nodes[index]
+  match node.kind {
+    :folder => :folder
+    :link => :link(node.target)
+    else => :file
+  }
+}
+
+fn look_outside(real: Str) -> Found {
+  // Links in /proc, such as /proc/self/cwd, lead somewhere else for each process that follows them.
+  if real == "/proc" { return :nothing }
+
+  // A name that's forbidden or too long stops this user's own lookups too.
+  path = system.any_path(real)
+  found = file_details.metadata(path, follow: false) catch io.Error {
+    reason: :denied | :invalid,
+    ..,
+  } {
+    none
+  }
+
+  metadata = found else return :nothing
+  match metadata.kind {
+    :folder => :folder
+    :link => :link(system.decode_file_name(file_details.link_target(path)))
+    else => :file
+  }
+}
