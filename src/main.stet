@@ -1,4 +1,4 @@
-// normalize-tree TREE [--cutoff TIME]
+// normalize-tree TREE [--cutoff TIME] [--pair SOURCE GENERATED]... [--pairs FILE]
 import cli
 import error
 import io
@@ -7,6 +7,7 @@ import ./apply
 import ./cutoff { Cutoff }
 import ./links
 import ./locate { Site }
+import ./pairs { Declared }
 import ./plan
 import ./report
 import ./scan
@@ -14,10 +15,17 @@ import ./scan
 // Gives a release folder standard file details, and prints its inventory and what was altered.
 data Options {
   tree: cli.File,
-  cutoff: Cutoff?,  // the latest time to allow, if it isn't $SOURCE_DATE_EPOCH
+  cutoff: Cutoff?,         // the latest time to allow, if it isn't $SOURCE_DATE_EPOCH
+  pair: List<Declared>,    // keep these two in order, given by their paths in the tree
+  pairs: cli.FileOrDash?,  // read more pairs, one on each line, with a tab between the paths
 }
 
-Options is cli.Cli { tree as "TREE", cutoff as "--cutoff TIME" }
+Options is cli.Cli {
+  tree as "TREE",
+  cutoff as "--cutoff TIME",
+  pair as "--pair SOURCE GENERATED",
+  pairs as "--pairs FILE"
+}
 
 // The exit codes, apart from 0.
 const unfinished: u8 = 1
@@ -33,12 +41,19 @@ fn cutoff_from_environment() -> Cutoff {
 
 fn run(options: Options) -> u8 {
   latest = (options.cutoff else cutoff_from_environment()).time()
+  var declared = options.pair
+  if options.pairs is some(file) {
+    declared.append(pairs.read_all(io.reader_or_stdin(file.path())))
+  }
+
   top = io.Folder.open_to_edit(options.tree.path())
   var tree = scan.read_tree(top)
   site = Site.of(options.tree.path())
 
   var warnings = List<Text>()
-  planned = plan.make(tree, latest, links.new_targets(site, tree, edit warnings))
+  found_pairs = pairs.find(site, tree, declared, edit warnings)
+  new_targets = links.new_targets(site, tree, edit warnings)
+  planned = plan.make(tree, latest, found_pairs, new_targets)
   for warning in warnings { io.print_error("normalize-tree: warning: {warning}") }
 
   var progress = apply.Progress {}

@@ -14,8 +14,8 @@ fn with_tree(scene: fn()) {
 }
 
 // Runs the tool, which has to succeed, and returns the lines that list its changes.
-fn changes_by(arguments: Str) -> List<Text> {
-  ended = run_command(arguments)
+fn changes_by(arguments: Str, input: Str = "") -> List<Text> {
+  ended = run_command(arguments, input: input)
   expect ended.exit_code == 0 and ended.stderr == ""
   (_, changes) = ended.stdout.cut_text("\nChanges\n")
   (changes else panic("there's no list of changes")).lines().map(line => "{line}")
@@ -268,5 +268,66 @@ test "each name of a hard-linked symbolic link is rewritten for its own folder" 
     hard_link("outside", "t/a")
     _ = changes_by("/t")
     expect target("t/a") == "x" and target("t/d/b") == "../x" and target("outside") == "/t/x"
+  })
+}
+
+// Makes files whose times are late, and in the order given.
+fn built_in_order(names: [Str]) {
+  for at, name in names {
+    file("t/{name}")
+    set_time("t/{name}", late, at)
+  }
+}
+
+fn seconds_before_cutoff(name: Str) -> Int { cutoff - details("t/{name}").modified.seconds }
+
+test "pairs come from options and from a list, and may be named through links" with scenarios {
+  with_tree(() => {
+    built_in_order(["a.y", "a.c", "a.o", "other"])
+    link("t/grammar", "a.y")
+    hard_link("t/object", "t/a.o")
+    list = "# comment\n\n./a.c\tobject\r\nobject\ta.o\n"
+    _ = changes_by("/t --pair grammar a.c --pairs -", input: list)
+    expect ["a.y", "a.c", "a.o", "other"].map(seconds_before_cutoff) == [2, 1, 0, 0]
+    expect changes_by("/t --pair grammar a.c --pairs -", input: list) == []
+  })
+}
+
+test "a stale cache stays stale, with a warning" with scenarios {
+  with_tree(() => {
+    built_in_order(["cache", "source"])
+    ended = run_command("/t --pair source cache")
+    expect ended.exit_code == 0 and ["cache", "source"].map(seconds_before_cutoff) == [1, 0]
+    expect ended.stderr
+      == "normalize-tree: warning: cache: this is older than its source source, and stays so\n"
+  })
+}
+
+test "a shared file that only moves for its pair's sake gets its own copy" with scenarios {
+  with_tree(() => {
+    built_in_order(["source", "cache"])
+    set_time("t/source", cutoff)
+    hard_link("store", "t/source")
+    expect changes_by("/t --pair source cache").has("copied\tsource")
+    expect details("store").modified == FileTime.from_seconds(cutoff)
+  })
+}
+
+test "a mistake in the pairs is refused before anything is altered" with scenarios {
+  with_tree(() => {
+    built_in_order(["a", "b"])
+    file("outside")
+    expect run_command("/t --pair a c") == refusal("a pair names c, which isn't in the tree")
+    expect run_command("/t --pair a ''") == refusal(`a pair names "", which isn't in the tree`)
+    expect run_command("/t --pair ../outside a")
+      == refusal("a pair names ../outside, which isn't in the tree")
+
+    expect run_command("/t --pair a b --pair b a")
+      == refusal("a: the pairs say that it's generated from itself")
+
+    expect run_command("/t --pairs -", input: "a\tb\na b\n")
+      == refusal("line 2 of the pairs isn't two paths with a tab between them")
+
+    expect details("t/a").modified == FileTime.from_seconds(late)
   })
 }

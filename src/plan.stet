@@ -1,5 +1,6 @@
 // Decides all that a run will do, before anything is altered.
 import system
+import ./clamp { Pair }
 import ./modes
 import ./report
 import ./times { Time }
@@ -20,22 +21,33 @@ pub data Plan {
   details: List<Step> = [],
 }
 
-// A socket or a device that would have to be altered, and has a hard link outside the tree.
-pub data CannotCopy { path: Text }
+pub table Obstacle | message: Str {
+  cannot_copy      | "it has a hard link outside the tree, and can't be copied"
+  circle           | "the pairs say that it's generated from itself"
+}
 
-pub CannotCopy is Shown {
+pub data Impossible { path: Text, obstacle: Obstacle }
+
+pub Impossible is Shown {
   fn text(self) -> LogLine {
-    system.unquoted_line(
-      "{report.path_text(@path)}: it has a hard link outside the tree, and can't be copied"
-    )
+    system.unquoted_line("{report.path_text(@path)}: {@obstacle.message}")
   }
 }
 
 // `new_targets` is by position in the tree's nodes.
-pub fn make(tree: Tree, cutoff: Time, new_targets: Map<Size, Text>) -> Plan {
+pub fn make(tree: Tree, cutoff: Time, pairs: [Pair], new_targets: Map<Size, Text>) -> Plan {
+  new_times = clamp.new_times(tree.nodes.map(node => node.modified), pairs, cutoff) catch circle {
+    fail Impossible { path: tree.nodes[circle.member].path(), obstacle: :circle }
+  }
+
+  // The earliest time is set first, so that every pair is in order even if the run stops partway.
+  in_order =
+    List<Size>.filled_by(tree.nodes.size, index => index).sorted_by(index => new_times[index])
+
   var plan = Plan { removes_leftover: tree.has_leftover }
-  for index, node in tree.nodes {
-    work = work_for(node, min(node.modified, cutoff), cutoff)
+  for index in in_order {
+    node = tree.nodes[index]
+    work = work_for(node, new_times[index], cutoff)
     new_target = new_targets.get(index)
     if work.needs_copy or new_target is not none {
       plan.replacements.push(Replacement { node: index, new_target })
@@ -59,6 +71,11 @@ fn work_for(node: Node, modified: Time, cutoff: Time) -> Work {
     result.needs_copy == (result.actions.size > 0)
   }
 
+  // No time that has to change is missed.
+  claim if succeeds and (node.modified != modified or node.accessed > cutoff) {
+    result.actions.has(:set_times(modified, min(node.accessed, cutoff)))
+  }
+
   var actions = List<Action>()
   mode = modes.standard(node.kind, node.mode)
   if mode != node.mode { actions.push(:set_mode(mode)) }
@@ -71,7 +88,10 @@ fn work_for(node: Node, modified: Time, cutoff: Time) -> Work {
   }
 
   needs_copy = node.is_shared() and not actions.is_empty()
-  if needs_copy and not node.can_be_copied() { fail CannotCopy { path: node.path() } }
+  if needs_copy and not node.can_be_copied() {
+    fail Impossible { path: node.path(), obstacle: :cannot_copy }
+  }
+
   Work { needs_copy, actions }
 }
 
