@@ -1,4 +1,4 @@
-// normalize-tree TREE [--cutoff TIME] [--pair SOURCE GENERATED]... [--pairs FILE]
+// normalize-tree TREE [--cutoff TIME] [--pair SOURCE GENERATED]... [--pairs FILE] [--dry-run]
 import cli
 import error
 import io
@@ -18,13 +18,15 @@ data Options {
   cutoff: Cutoff?,         // the latest time to allow, if it isn't $SOURCE_DATE_EPOCH
   pair: List<Declared>,    // keep these two in order, given by their paths in the tree
   pairs: cli.FileOrDash?,  // read more pairs, one on each line, with a tab between the paths
+  dry_run: Bool,           // print what a run would, and alter nothing
 }
 
 Options is cli.Cli {
   tree as "TREE",
   cutoff as "--cutoff TIME",
   pair as "--pair SOURCE GENERATED",
-  pairs as "--pairs FILE"
+  pairs as "--pairs FILE",
+  dry_run as "-n --dry-run"
 }
 
 // The exit codes, apart from 0.
@@ -39,14 +41,26 @@ fn cutoff_from_environment() -> Cutoff {
   cutoff.parse(text) else fail error.other("SOURCE_DATE_EPOCH has to be whole seconds since 1970")
 }
 
+fn declared_pairs(options: Options) -> List<Declared> {
+  file = options.pairs else return options.pair
+  options.pair + pairs.read_all(io.reader_or_stdin(file.path()))
+}
+
+// It only fails before it has altered anything. From then on, it returns an exit code.
 fn run(options: Options) -> u8 {
+  claim if options.dry_run or fails { apply.carry_out never called }
+  claim never uses files except [
+    files.read,
+    io.Folder.open_to_edit,
+    io.Folder.lock,
+    apply.carry_out,
+  ]
+
   latest = (options.cutoff else cutoff_from_environment()).time()
-  var declared = options.pair
-  if options.pairs is some(file) {
-    declared.append(pairs.read_all(io.reader_or_stdin(file.path())))
-  }
+  declared = declared_pairs(options)
 
   top = io.Folder.open_to_edit(options.tree.path())
+  _lock = top.lock(shared: options.dry_run)  // Runs on the same tree take turns.
   var tree = scan.read_tree(top)
   site = Site.of(options.tree.path())
 
@@ -56,10 +70,12 @@ fn run(options: Options) -> u8 {
   planned = plan.make(tree, latest, found_pairs, new_targets)
   for warning in warnings { io.print_error("normalize-tree: warning: {warning}") }
 
-  var progress = apply.Progress {}
-  apply.carry_out(top, edit tree, planned, edit progress) catch e {
-    _ = print(report.changes(tree, progress.done, progress.altering))
-    return io.report(unfinished, "normalize-tree: stopped before the end: {e}")
+  if not options.dry_run {
+    var progress = apply.Progress {}
+    apply.carry_out(top, edit tree, planned, edit progress) catch e {
+      _ = print(report.changes(tree, progress.done, progress.altering))
+      return io.report(unfinished, "normalize-tree: stopped before the end: {e}")
+    }
   }
 
   changes = report.changes(tree, planned)

@@ -1,6 +1,6 @@
 // These tests run the real main on a simulated machine, where the tree is /t.
 import system { FileTime }
-import server/scenarios { CommandResult, main_host, run_command, start_command }
+import server/scenarios { CommandResult, check_concurrent, main_host, run_command, start_command }
 import ./fixtures {
   contents, cutoff, details, early, file, folder, hard_link, late, link, paths_in, set_all_times,
   set_mode, set_time, target,
@@ -329,5 +329,39 @@ test "a mistake in the pairs is refused before anything is altered" with scenari
       == refusal("line 2 of the pairs isn't two paths with a tab between them")
 
     expect details("t/a").modified == FileTime.from_seconds(late)
+  })
+}
+
+// A tree that needs every kind of change.
+fn untidy_tree() {
+  folder("t/d", 0o700)
+  file("store", "shared", mode: 0o600)
+  hard_link("t/d/shared", "store")
+  link("t/d/link", "/t/source")
+  built_in_order(["source", "cache"])
+  set_time("t/d", early)
+}
+
+const normalize = "/t --pair source cache"
+
+test "a dry run prints what a real one does, and alters nothing" with scenarios {
+  with_tree(() => {
+    untidy_tree()
+    set_all_times("t", late)
+    changes_before = main_host().edit_disk(disk => disk.changes_tried)
+    dry = run_command("{normalize} --dry-run")
+    expect main_host().edit_disk(disk => disk.changes_tried) == changes_before
+
+    set_all_times("t", late)  // Reading a folder moves its access time.
+    expect dry.exit_code == 0 and dry == run_command(normalize)
+  })
+}
+
+test "two runs at once act as if one ran after the other" with scenarios {
+  with_tree(() => {
+    untidy_tree()
+    check_concurrent(normalize, "{normalize} --cutoff {early - 10}", reads: [
+      "/t -n --cutoff {late * 2}",
+    ])
   })
 }
