@@ -1,5 +1,7 @@
 // Carries out a plan on the disk.
 import io
+import sockets { SignalQueue }
+import unix { FileControl, SignalKind }
 import ./alter
 import ./plan { Plan, Replacement, Step }
 import ./staging
@@ -10,62 +12,89 @@ pub data Progress {
   altering: Size? = none,  // the node that's being altered, which a failure may leave half done
 }
 
-// Stops at the first failure. A node that's replaced gets its new identity in `tree`.
-pub fn carry_out(top: io.Folder, edit tree: Tree, plan: Plan, edit progress: Progress) {
-  if plan.removes_leftover {
-    staging.remove(top)
-    progress.done.removes_leftover = true
-  }
+pub data Interrupted { signal: SignalKind }
 
-  take_steps(top, tree, plan.folder_modes, edit progress.done.folder_modes, edit progress.altering)
-  if not plan.replacements.is_empty() {
-    replace_all(top, edit tree, plan.replacements, edit progress) catch e {
-      as_cleanup(() => staging.remove(top)) catch second { Log.line("normalize-tree: {second}") }
-      fail e
-    }
-
-    staging.remove(top)
-  }
-
-  take_steps(top, tree, plan.details, edit progress.done.details, edit progress.altering)
+pub Interrupted is Shown {
+  fn text(self) -> LogLine { "it was interrupted" }
 }
 
-fn replace_all(
-  top: io.Folder,
-  edit tree: Tree,
-  replacements: [Replacement],
-  edit progress: Progress,
-) {
-  staged = staging.create(top)
+// Stops at the first failure, since going on could put a pair out of order. A signal to stop is
+// only heeded between steps. A node that's replaced gets its new identity in `tree`.
+pub fn carry_out(top: io.Folder, edit tree: Tree, plan: Plan, edit progress: Progress) {
+  sockets.receive_signals([:int, :term, :hup], signals => {
+    run = Run { top, signals }
+    if plan.removes_leftover {
+      staging.remove(top)
+      progress.done.removes_leftover = true
+    }
+
+    run.take_steps(tree, plan.folder_modes, edit progress.done.folder_modes, edit progress.altering)
+    if not plan.replacements.is_empty() {
+      run.replace_all(edit tree, plan.replacements, edit progress) catch e {
+        staging.remove(top) catch second { Log.line("normalize-tree: {second}") }
+        fail e
+      }
+
+      staging.remove(top)
+    }
+
+    run.take_steps(tree, plan.details, edit progress.done.details, edit progress.altering)
+  })
+
+  // Even a run with nothing to do syncs, since an earlier one may have been killed before it could.
+  sync(top, tree)
+}
+
+fn sync(top: io.Folder, tree: Tree) {
+  match FileControl.sync_filesystem(top.handle) {
+    :done => {}
+    :failed(:invalid) => {
+      // This disk can't be synced as a whole.
+      top.sync_all(
+        tree.nodes.filter(node => node.kind is :file | :folder).map(node => node.paths[0])
+      )
+    }
+    :failed(reason) => fail top.error("", reason)
+    :canceled => fail top.error("", :canceled)
+    :timed_out | :malformed => fail top.error("", :other)
+  }
+}
+
+type Run { top: read io.Folder, signals: read SignalQueue }
+
+fn Run.stop_if_asked(self) {
+  if @signals.next(wait: 0s) is some(signal) { fail Interrupted { signal } }
+}
+
+fn Run.replace_all(self, edit tree: Tree, replacements: [Replacement], edit progress: Progress) {
+  staged = staging.create(@top)
   for number, replacement in replacements {
+    @stop_if_asked()
     node = tree.nodes[replacement.node]
-    staged.add(top, number, node, replacement.new_target else node.target)
+    staged.add(@top, number, node, replacement.new_target else node.target)
   }
 
   staged.sync()
 
   for number, replacement in replacements {
+    @stop_if_asked()
     progress.altering = replacement.node
     edit node = tree.nodes[replacement.node]
-    node.identity = staged.put_in_place(top, number, node)
+    node.identity = staged.put_in_place(@top, number, node)
     progress.altering = none
     progress.done.replacements.push(replacement)
   }
 }
 
-fn take_steps(
-  top: io.Folder,
-  tree: Tree,
-  steps: [Step],
-  edit done: List<Step>,
-  edit altering: Size?,
-) {
+fn Run.take_steps(self, tree: Tree, steps: [Step], edit done: List<Step>, edit altering: Size?) {
   for step in steps {
+    @stop_if_asked()
+    if step.syncs_first { sync(@top, tree) }
     altering = step.node
     node = tree.nodes[step.node]
     match step.action {
-      :set_mode(mode) => alter.set_mode(top, node, mode)
-      :set_times(modified, accessed) => alter.set_times(top, node, modified, accessed)
+      :set_mode(mode) => alter.set_mode(@top, node, mode)
+      :set_times(modified, accessed) => alter.set_times(@top, node, modified, accessed)
     }
 
     altering = none

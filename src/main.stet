@@ -74,6 +74,7 @@ fn run(options: Options) -> u8 {
     var progress = apply.Progress {}
     apply.carry_out(top, edit tree, planned, edit progress) catch e {
       _ = print(report.changes(tree, progress.done, progress.altering))
+      if e is apply.Interrupted(stop) { Signals.exit_with_signal(stop.signal) }
       return io.report(unfinished, "normalize-tree: stopped before the end: {e}")
     }
   }

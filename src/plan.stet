@@ -9,7 +9,7 @@ import ./tree { Mode, Node, Tree }
 pub type Action = set_mode(Mode) | set_times(modified: Time, accessed: Time)
 
 // In each of these, `node` is a position in the tree's nodes.
-pub data Step { node: Size, action: Action }
+pub data Step { node: Size, action: Action, syncs_first: Bool = false }
 pub data Replacement { node: Size, new_target: Text? }
 
 // The parts are carried out in this order.
@@ -44,7 +44,8 @@ pub fn make(tree: Tree, cutoff: Time, pairs: [Pair], new_targets: Map<Size, Text
   in_order =
     List<Size>.filled_by(tree.nodes.size, index => index).sorted_by(index => new_times[index])
 
-  var plan = Plan { removes_leftover: tree.has_leftover }
+  paired = Set.of(pairs.map(pair => pair.source) + pairs.map(pair => pair.generated))
+  var plan = Plan { removes_leftover: tree.has_leftover }, synced_for: Time? = none
   for index in in_order {
     node = tree.nodes[index]
     work = work_for(node, new_times[index], cutoff)
@@ -56,7 +57,16 @@ pub fn make(tree: Tree, cutoff: Time, pairs: [Pair], new_targets: Map<Size, Text
     for action in work.actions {
       is_folder_mode = node.kind is :folder and action is :set_mode(_)
       edit steps = if is_folder_mode { plan.folder_modes } else { plan.details }
-      steps.push(Step { node: index, action })
+
+      // A power cut can keep a later change and lose an earlier one. So before a paired file moves,
+      // all that were given earlier times are synced.
+      syncs_first = action is :set_times(modified, _)
+        and modified != node.modified
+        and paired.has(index)
+        and synced_for != modified
+
+      if syncs_first { synced_for = new_times[index] }
+      steps.push(Step { node: index, action, syncs_first })
     }
   }
 
