@@ -3,6 +3,7 @@ import file_details
 import io
 import system
 import unix { Metadata }
+import ./bookmark { Bookmark }
 import ./report
 import ./times { Time }
 import ./tree { Identity, Mode, Node }
@@ -22,31 +23,33 @@ pub NotAltered is Shown {
   }
 }
 
-pub fn set_mode(top: io.Folder, node: Node, mode: Mode) {
+pub fn set_mode(edit place: Bookmark, node: Node, mode: Mode) {
   // Usually the first name sets them all, but an overlay file system may part them as it writes.
   for path in node.paths {
-    now = look(top, path)
+    name = place.go_to(path)
+    now = look(place.folder(), name)
     if now.mode == mode { continue }
     confirm_own(now, node, path)
-    file_details.set_metadata(top, path, mode: mode)
-    if look(top, path).mode != mode { fail NotAltered { path, reason: :mode_not_kept } }
+    file_details.set_metadata(place.folder(), name, mode: mode)
+    if look(place.folder(), name).mode != mode { fail NotAltered { path, reason: :mode_not_kept } }
   }
 }
 
-pub fn set_times(top: io.Folder, node: Node, modified: Time, accessed: Time) {
+pub fn set_times(edit place: Bookmark, node: Node, modified: Time, accessed: Time) {
   for path in node.paths {
-    now = look(top, path)
+    name = place.go_to(path)
+    now = look(place.folder(), name)
     if has_times(now, modified, accessed) { continue }
     confirm_own(now, node, path)
     file_details.set_metadata(
-      top,
-      path,
+      place.folder(),
+      name,
       modified: times.to_file_time(modified),
       accessed: times.to_file_time(accessed),
     )
 
     // A disk that can't store a time keeps another without a word, and that may be a later one.
-    if not has_times(look(top, path), modified, accessed) {
+    if not has_times(look(place.folder(), name), modified, accessed) {
       fail NotAltered { path, reason: :time_not_kept }
     }
   }
@@ -64,6 +67,6 @@ fn confirm_own(now: Metadata, node: Node, path: Str) {
   }
 }
 
-pub fn look(top: io.Folder, path: Str) -> Metadata {
-  file_details.metadata_in(top, path) else fail top.error(path, :missing)
+pub fn look(folder: io.Folder, path: Str) -> Metadata {
+  file_details.metadata_in(folder, path) else fail folder.error(path, :missing)
 }

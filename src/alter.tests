@@ -16,13 +16,15 @@ fn scanned() -> (io.Folder, Node) {
 test "a file that gained a hard link after the scan isn't altered" {
   (top, node) = scanned()
   hard_link("outside", "t/a")
-  expect set_mode(top, node, 0o644) fails NotAltered { reason: :shared, .. }
+  var place = Bookmark.new(top)
+  expect set_mode(edit place, node, 0o644) fails NotAltered { reason: :shared, .. }
   expect details("outside").mode == 0o600
 }
 
 test "a file that took another's place after the scan isn't altered" {
   (top, node) = scanned()
   file("t/a", mode: 0o400)
-  expect set_mode(top, node, 0o644) fails NotAltered { reason: :changed, .. }
+  var place = Bookmark.new(top)
+  expect set_mode(edit place, node, 0o644) fails NotAltered { reason: :changed, .. }
   expect details("t/a").mode == 0o400
 }

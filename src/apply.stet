@@ -3,6 +3,7 @@ import io
 import sockets { SignalQueue }
 import unix { FileControl, SignalKind }
 import ./alter
+import ./bookmark { Bookmark }
 import ./plan { Plan, Replacement, Step }
 import ./staging
 import ./tree { Tree }
@@ -87,14 +88,15 @@ fn Run.replace_all(self, edit tree: Tree, replacements: [Replacement], edit prog
 }
 
 fn Run.take_steps(self, tree: Tree, steps: [Step], edit done: List<Step>, edit altering: Size?) {
+  var place = Bookmark.new(@top)
   for step in steps {
     @stop_if_asked()
     if step.syncs_first { sync(@top, tree) }
     altering = step.node
     node = tree.nodes[step.node]
     match step.action {
-      :set_mode(mode) => alter.set_mode(@top, node, mode)
-      :set_times(modified, accessed) => alter.set_times(@top, node, modified, accessed)
+      :set_mode(mode) => alter.set_mode(edit place, node, mode)
+      :set_times(modified, accessed) => alter.set_times(edit place, node, modified, accessed)
     }
 
     altering = none

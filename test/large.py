@@ -1,0 +1,49 @@
+#!/usr/bin/env python3
+# Runs a wide tree whose files are all shared, and one that's deeper than a path can be long.
+import os
+import subprocess
+
+CUTOFF = 1_700_000_000
+
+
+def normalize(tree, pairs=""):
+    command = [os.environ["PROGRAM"], tree, "--cutoff", str(CUTOFF), "--pairs", "-"]
+    ended = subprocess.run(command, input=pairs, capture_output=True, text=True)
+    assert ended.returncode == 0, ended.stderr
+    return ended.stdout.split("\nChanges\n")[1].splitlines(), ended.stderr
+
+
+pairs = ""
+for folder in range(20):
+    os.makedirs(f"store/{folder}")
+    for number in range(500):
+        name = f"{folder}/{number}"
+        open(f"store/{name}.py", "w").close()
+        open(f"store/{name}.pyc", "w").close()
+        os.symlink(os.path.abspath(f"wide/{name}.py"), f"store/{name}.link")
+        pairs += f"{name}.py\t{name}.pyc\n"
+subprocess.run(["cp", "-al", "store", "wide"], check=True)
+
+changes, _ = normalize("wide", pairs)
+assert sum(line.startswith("copied\t") for line in changes) == 20_000
+assert sum(line.startswith("target\t") for line in changes) == 10_000
+assert os.stat("wide/7/7.py").st_mtime == CUTOFF - 1 and os.stat("store/7/7.py").st_mtime > CUTOFF
+assert normalize("wide", pairs) == ([], "")
+
+# From 1,500 levels down, the relative spelling of the top is too long for a link to hold.
+top = os.path.abspath("deep")
+os.mkdir(top)
+os.chdir(top)
+try:
+    for _ in range(1500):
+        os.mkdir("down", 0o700)
+        os.chdir("down")
+    os.symlink(top, "far")
+    os.symlink("./far", "near")
+
+    _, warnings = normalize(top)
+    assert os.readlink("near") == "far" and os.readlink("far") == top
+    assert "far: this link would be too long" in warnings
+    assert os.stat(".").st_mode & 0o777 == 0o755 and os.stat(".").st_mtime == CUTOFF
+finally:
+    subprocess.run(["rm", "-rf", top], check=True)  # Not every tool can remove so deep a tree.
