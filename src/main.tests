@@ -423,3 +423,20 @@ test "a signal stops the run between steps, and what it had altered is listed" w
     expect paths_in("t") == ["t", "t/cache", "t/d", "t/d/link", "t/d/shared", "t/source"]
   })
 }
+
+test "a tree with something mounted in it is refused" with scenarios {
+  with_tree(() => {
+    folder("t/proc", 0o555)
+    file("t/resolv.conf")
+    name = each("proc", "resolv.conf")
+    main_host().edit_disk(disk => disk.mount("/t/{name}"))
+    expect run_command("/t") == refusal("{name}: something is mounted here")
+  })
+}
+
+test "a file that can't be read still gets its mode" with scenarios {
+  with_tree(() => {
+    file("t/a", mode: 0)
+    expect changes_by("/t").has("mode\ta\t0000\t0644")
+  })
+}
