@@ -24,6 +24,8 @@ pub NotAltered is Shown {
 }
 
 pub fn set_mode(edit place: Bookmark, node: Node, mode: Mode) {
+  claim before file_details.set_metadata(_, name) { is_confirmed(node, name) }
+
   // Usually the first name sets them all, but an overlay file system may part them as it writes.
   for path in node.paths {
     name = place.go_to(path)
@@ -36,6 +38,8 @@ pub fn set_mode(edit place: Bookmark, node: Node, mode: Mode) {
 }
 
 pub fn set_times(edit place: Bookmark, node: Node, modified: Time, accessed: Time) {
+  claim before file_details.set_metadata(_, name) { is_confirmed(node, name) }
+
   for path in node.paths {
     name = place.go_to(path)
     now = look(place.folder(), name)
@@ -53,6 +57,15 @@ pub fn set_times(edit place: Bookmark, node: Node, modified: Time, accessed: Tim
       fail NotAltered { path, reason: :time_not_kept }
     }
   }
+}
+
+// The latest look was at this name, and found the scanned file with no more names than the tree
+// has.
+spec fn is_confirmed(node: Node, name: Str) -> Bool {
+  last look(_, name) returned now
+    and now.device == node.identity.device
+    and now.inode == node.identity.inode
+    and (now.kind is :folder or now.links <= node.paths.size)
 }
 
 fn has_times(now: Metadata, modified: Time, accessed: Time) -> Bool {
