@@ -40,10 +40,10 @@ pub fn carry_out(top: io.Folder, edit tree: Tree, plan: Plan, edit progress: Pro
     }
 
     run.take_steps(tree, plan.details, edit progress.done.details, edit progress.altering)
-  })
 
-  // Even a run with nothing to do syncs, since an earlier one may have been killed before it could.
-  sync(top, tree)
+    // Even a run with nothing to do syncs, since an earlier one may have been killed before it did.
+    sync(top, tree)
+  })
 }
 
 fn sync(top: io.Folder, tree: Tree) {
