@@ -28,3 +28,10 @@ test "a file that took another's place after the scan isn't altered" {
   expect set_mode(edit place, node, 0o644) fails NotAltered { reason: :changed, .. }
   expect details("t/a").mode == 0o400
 }
+
+test "a time that the disk doesn't keep is a failure" {
+  (top, node) = scanned()
+  var place = Bookmark.new(top)
+  FileControl.set_times_in.answer_next(:done)
+  expect set_times(edit place, node, 0, 0) fails NotAltered { reason: :time_not_kept, .. }
+}
