@@ -15,3 +15,16 @@
 5. No file loses its name or its contents, even if the run is killed or the disk fills.
 6. Two builds that differ only in late times, umask and link spellings get the same inventory.
 7. Everything that was altered is listed, and a second run alters nothing.
+
+## Other rules
+- Owners, groups and extended attributes aren't normalized. A copy keeps the owner and group where this user may set them, and a regular file's attributes.
+- Pipes and sockets get mode 644. A device keeps its mode.
+- A link to a link still names that link. Links on the way to it, or before a final slash, are resolved away.
+- An external link stays as it's written, and so does one that leads through /proc or a folder outside that this user can't search.
+- A link that gets stuck inside the tree, or whose new spelling would pass 4,095 bytes, stays with a warning.
+- A symbolic link that has several hard links becomes a separate link at each name.
+- A pair's path is followed through links, and may name a folder. Only modification times are kept in order. Two names of one file are no pair, and are ignored.
+- A pair can take a time from before the cutoff further back, even before 1970.
+- The cutoff is a whole second from 1970 to 9999.
+- A run is refused if a pair names something that isn't in the tree, the pairs form a circle, a folder can't be read, something is mounted in the tree, or a socket or device that has to be altered has a hard link outside.
+- The name .normalize-tree-staging at the top is reserved for copies that aren't in place yet. The next run removes what a killed one left there, and stops if it holds anything else.

@@ -3,7 +3,7 @@ stet 55 sha384:26ddffcae810c9e652173bd82c143449b901fbec22662ef3d37be99e9c436ea6b
 // All that this program may access.
 limits src/main.stet
   may edit $1
-  // A link may leave the tree and come back, so the names on its way are looked at, wherever they are.
+  // A link may leave the tree and come back, so the names on its way are looked at.
   may read anything
   only src/locate may use system.any_path
   only src/replicas may use FileControl.any_link_in
