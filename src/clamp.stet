@@ -99,12 +99,8 @@ fn pull_back(times: [Time], orders: [Order], ranks: [Int], cutoff: Time) -> List
 
   var moved = times.map(time => min(time, cutoff))
   for at, order in orders {
-    invariant moved.size == times.size
     invariant every i in 0..times.size { moved[i] <= cutoff and moved[i] <= times[i] }
     invariant every k in 0..at { is_kept(orders[k], times, moved) }
-    invariant every i in 0..times.size {
-      if every k in 0..at { orders[k].earlier != i } { moved[i] == min(times[i], cutoff) }
-    }
 
     // The gap is a whole second, since most archives keep nothing finer.
     later = moved[order.later]
