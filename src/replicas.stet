@@ -4,14 +4,15 @@ import io
 import system
 import unix { FileControl, FileInfo, Metadata }
 import ./times
-import ./tree { Node }
+import ./tree { Identity, Node }
 
 // Makes `name` in `into`, with the node's contents, permissions and times. A link gets `target`.
 pub fn make(top: io.Folder, node: Node, target: Str, into: io.Folder, name: Str) {
   original = file_details.metadata_in(top, node.path()) else fail top.error(node.path(), :missing)
   match node.kind {
-    :file => copy_file(top, node.path(), into, name)
+    :file => copy_file(top, node, into, name)
     :link => {
+      if node.is_shared() { put_back_access_time(top, node.path(), original, node) }
       made = FileControl.any_link_in(system.raw_name_bytes(target), into.handle, name)
       if made is :failed(reason) { fail top.error(node.path(), reason) }
       copy_owner(original, into, name)
@@ -35,9 +36,20 @@ pub fn make(top: io.Folder, node: Node, target: Str, into: io.Folder, name: Str)
   )
 }
 
-fn copy_file(top: io.Folder, path: Str, into: io.Folder, name: Str) {
-  original = top.open(path)
-  replica = into.create_new(name, replacing: path, replacing_in: top)
+fn copy_file(top: io.Folder, node: Node, into: io.Folder, name: Str) {
+  original = top.open(node.path())
+  replica = into.create_new(name, replacing: node.path(), replacing_in: top)
+  copy_contents(original, replica) catch e {
+    put_back_access_time(original, "", file_details.metadata_of(original), node)
+    fail e
+  }
+
+  put_back_access_time(original, "", file_details.metadata_of(original), node)
+  copy_attributes(original, replica)
+  replica.close()
+}
+
+fn copy_contents(original: io.File, replica: io.File) {
   var size: Size = 0
   original.read_with(piece => {
     // Skipping zeros keeps a sparse file, such as a disk image, from filling the disk.
@@ -46,8 +58,14 @@ fn copy_file(top: io.Folder, path: Str, into: io.Folder, name: Str) {
   })
 
   replica.resize(size)
-  copy_attributes(original, replica)
-  replica.close()
+}
+
+// Reading a file or a link moves its access time, which shows at its names outside the tree too.
+// Only its owner, or root, may put that back.
+fn put_back_access_time(at: any file_details.Opened, path: Str, now: Metadata, node: Node) {
+  if Identity.of(now) != node.identity or times.of(now.accessed) == node.accessed { return }
+  accessed = times.to_file_time(node.accessed)
+  file_details.set_metadata(at, path, accessed: accessed) catch io.Error { reason: :denied, .. } {}
 }
 
 // `create_new` copies most extended attributes, but a write clears a program's capabilities.

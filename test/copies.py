@@ -1,6 +1,7 @@
 #!/usr/bin/env python3
 # Tests what only a real disk shows of a copy: holes, attributes, owners, pipes and sockets.
 import os
+import resource
 import socket
 import struct
 import subprocess
@@ -8,14 +9,15 @@ import subprocess
 CUTOFF = 1_700_000_000
 
 
-def run(tree):
+def run(tree, **options):
     command = [os.environ["PROGRAM"], tree, "--cutoff", str(CUTOFF)]
-    return subprocess.run(command, capture_output=True, text=True)
+    return subprocess.run(command, capture_output=True, text=True, **options)
 
 
 def details(path):
     stat = os.lstat(path)
-    return stat.st_ino, stat.st_mode, stat.st_mtime_ns, stat.st_uid, stat.st_gid, stat.st_size
+    times = stat.st_atime_ns, stat.st_mtime_ns
+    return stat.st_ino, stat.st_mode, times, stat.st_uid, stat.st_gid, stat.st_size
 
 
 def attributes(path):
@@ -47,12 +49,23 @@ for name in names:
     os.link(f"store/{name}", f"tree/{name}", follow_symlinks=False)
 before = {name: details(f"store/{name}") for name in names}
 
+# A copy that fails halfway has read the shared file too.
+os.makedirs("cramped")
+os.link("store/program", "cramped/program")
+ended = run(
+    "cramped",
+    preexec_fn=lambda: resource.setrlimit(resource.RLIMIT_FSIZE, (1_000_000, 1_000_000)),
+    restore_signals=False,  # Python ignores SIGXFSZ, so the write just fails.
+)
+assert ended.returncode == 1 and os.listdir("cramped") == ["program"], ended
+assert details("cramped/program") == before["program"]
+
 ended = run("tree")
 assert ended.returncode == 0, ended.stderr
 for name in names:
     assert details(f"store/{name}") == before[name], name
-    inode, _, modified, *rest = details(f"tree/{name}")
-    assert inode != before[name][0] and modified == CUTOFF * 10**9, name
+    inode, _, times, *rest = details(f"tree/{name}")
+    assert inode != before[name][0] and times == (CUTOFF * 10**9, CUTOFF * 10**9), name
     assert tuple(rest) == before[name][3:], name
 
 assert sorted(os.listdir("tree")) == sorted(names)

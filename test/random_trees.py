@@ -10,6 +10,16 @@ CUTOFF = 1_700_000_000
 SECOND = 10**9
 NAMES = ["a", "b", "c", "d e", "é"]
 
+# Beside the tree, with a name that begins like the tree's. All of it would change if it were inside.
+NEIGHBOR = ["tree2", "tree2/folder", "tree2/folder/file", "tree2/folder/link"]
+
+
+def build_neighbor(place):
+    os.makedirs(f"{place}/tree2/folder", 0o700)
+    with open(f"{place}/tree2/folder/file", "w"):
+        os.chmod(f"{place}/tree2/folder/file", 0o600)
+    os.symlink(".//file", f"{place}/tree2/folder/link")
+
 
 def build(place, shape, noise, is_twin):
     """`shape` decides the real contents, and `noise` what may differ between two builds."""
@@ -17,6 +27,7 @@ def build(place, shape, noise, is_twin):
     os.makedirs(f"{place}/store")
     os.mkdir(top)
     os.symlink("tree", f"{place}/alias")
+    build_neighbor(place)
     prefixes = [top, os.path.abspath(f"{place}/alias")]
     umask = noise.choice([0, 0o022, 0o077])
     folders, files, paths = ["."], [], ["."]
@@ -27,17 +38,19 @@ def build(place, shape, noise, is_twin):
             continue
         at = f"{top}/{path}"
         kind = shape.choice(["folder", "folder", "file", "file", "hard link", "link", "link"])
+        out = "../" * (path.count("/") + 1)
         if kind == "folder":
             os.mkdir(at)
             os.chmod(at, 0o777 & ~umask)
             folders.append(path)
         elif kind == "hard link" and files:
             os.link(f"{top}/{shape.choice(files)}", at)
+        elif kind == "link" and shape.random() < 0.2:
+            os.symlink(f"./{out}{shape.choice(NEIGHBOR)}", at)
         elif kind == "link" and is_twin:
             entry = shape.choice(paths)
             relative = os.path.relpath(f"{top}/{entry}", f"{top}/{folder}")
-            out_and_back = "../" * (path.count("/") + 1) + f"tree/{entry}"
-            spellings = [relative, f".//{relative}", out_and_back]
+            spellings = [relative, f".//{relative}", f"{out}tree/{entry}"]
             os.symlink(noise.choice(spellings + [f"{prefix}/{entry}" for prefix in prefixes]), at)
         elif kind == "link":
             words = shape.choices(paths + ["..", "..", ".", "../alias"], k=shape.randint(1, 3))
@@ -52,20 +65,25 @@ def build(place, shape, noise, is_twin):
                 os.link(at, f"{place}/store/{number}")
         paths.append(path)
 
-    for path in paths:
-        if is_twin:
-            time = CUTOFF * SECOND + noise.randint(1, 100 * SECOND)
-        else:
-            time = CUTOFF * SECOND + noise.randint(-4, 4) * SECOND // 2
-        os.utime(f"{top}/{path}", ns=(time, time), follow_symlinks=False)
-
     pairs = [(a, b) for at, a in enumerate(files) for b in files[at + 1 :] if shape.random() < 0.4]
-    if is_twin:
-        time = (CUTOFF + 200) * SECOND
-        for path in files:
-            time += noise.choice([0, 1, SECOND])
-            os.utime(f"{top}/{path}", ns=(time, time))
     return top, paths, pairs
+
+
+def set_times(top, paths, noise, is_twin):
+    """Twins have only late modification times, which never go back from one path to the next."""
+
+    def near_cutoff():
+        return CUTOFF * SECOND + noise.randint(-4, 4) * SECOND // 2
+
+    late, done = CUTOFF * SECOND + 1, set()
+    for path in paths:
+        inode = os.lstat(f"{top}/{path}").st_ino
+        if inode in done:
+            continue
+        done.add(inode)
+        late += noise.choice([0, 1, SECOND])
+        modified = late if is_twin else near_cutoff()
+        os.utime(f"{top}/{path}", ns=(near_cutoff(), modified), follow_symlinks=False)
 
 
 def normalize(top, pairs):
@@ -96,20 +114,41 @@ def links_of(top, paths):
     return {path: (os.readlink(f"{top}/{path}"), reach(f"{top}/{path}")) for path in links}
 
 
-def store_of(place):
-    found = [os.lstat(entry.path) for entry in os.scandir(f"{place}/store")]
-    return sorted((each.st_ino, each.st_mode, each.st_mtime_ns, each.st_size) for each in found)
+def names_outside(place):
+    store = [f"store/{name}" for name in sorted(os.listdir(f"{place}/store"))]
+    return sorted(os.listdir(place)) + store + NEIGHBOR + ["."]
+
+
+def details_outside(place, names):
+    """Uses lstat alone, since reading a file, a folder or a link would move its access time."""
+    details = {}
+    for name in names:
+        found = os.lstat(f"{place}/{name}")
+        details[name] = [found.st_ino, found.st_mode, found.st_size, found.st_mtime_ns]
+        # Whoever follows a link moves its access time, and links in the tree lead through these.
+        if name not in ["alias", "tree2/folder/link"]:
+            details[name].append(found.st_atime_ns)
+        # A shared file's change time moves when it loses a name.
+        if not name.startswith("store/"):
+            details[name].append(found.st_ctime_ns)
+    del details["tree"]
+    return details
 
 
 def check(place, shape, noise, is_twin):
     top, paths, pairs = build(place, shape, noise, is_twin)
-    old_links, old_store = links_of(top, paths), store_of(place)
+    old_links, outside = links_of(top, paths), names_outside(place)
+    set_times(place, outside, noise, is_twin)
+    set_times(top, paths, noise, is_twin)
+    old_outside = details_outside(place, outside)
     old = {path: os.lstat(f"{top}/{path}") for path in paths}
 
     inventory, listed = normalize(top, pairs)
     new = {path: os.lstat(f"{top}/{path}") for path in paths}
     assert normalize(top, pairs) == (inventory, set()), "a second run did something"
-    assert store_of(place) == old_store, "something outside was altered"
+    for name, details in details_outside(place, outside).items():
+        assert details == old_outside[name], f"{name} is outside, and was altered"
+    assert names_outside(place) == outside
 
     new_links = links_of(top, paths)
     for path, (target, reached) in new_links.items():
