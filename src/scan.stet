@@ -2,10 +2,10 @@
 import file_details
 import file_trees { WalkEntry }
 import io
-import system { Disk, OpenFile }
+import system { Disk, FileTime, OpenFile }
 import unix { FileInfo, Metadata }
 import ./report
-import ./tree { Entry, Tree, staging_name }
+import ./tree { Entry, Identity, Tree, staging_name }
 
 // What's mounted in a tree is also somewhere else, or isn't part of a release at all, as /proc
 // isn't.
@@ -26,6 +26,7 @@ pub fn read_tree(top: io.Folder) -> Tree {
   }
 
   var entries: List<Entry> = [Entry { path: "", metadata, target: "" }], has_leftover = false
+  var first_accessed = Map<Identity, FileTime>()
   file_trees.walk_in(top, found => {
     match found.event {
       :found(_) => {}
@@ -33,12 +34,18 @@ pub fn read_tree(top: io.Folder) -> Tree {
       :leaving(_) => return :enter
     }
 
-    entry = read_entry(found)
+    var entry = read_entry(found)
     if is_mount_point(found, entry.metadata, home) { fail MountPoint { path: entry.path } }
     if entry.path == staging_name {
       if entry.metadata.kind is not :folder { fail file_trees.error_at(found, :not_folder) }
       has_leftover = true
       return :skip
+    }
+
+    // Reading a link moves its access time, and that shows at any other name that it has.
+    if entry.metadata.kind is :link and entry.metadata.links > 1 {
+      entry.metadata.accessed =
+        first_accessed.get_or_insert(Identity.of(entry.metadata), entry.metadata.accessed)
     }
 
     entries.push(entry)

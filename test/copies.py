@@ -76,6 +76,16 @@ assert subprocess.run(["cmp", "store/image", "tree/image"]).returncode == 0
 assert os.stat("tree/image").st_blocks * 512 < 10_000_000
 assert os.readlink("tree/link") == "/nowhere"
 
+# Reading a link by one name mustn't make its access time look late at the next.
+os.makedirs("links")
+os.symlink("/nowhere", "outside.link")
+names = ["links/a", "links/b"]
+for name in names:
+    os.link("outside.link", name, follow_symlinks=False)
+os.utime("outside.link", (5, 5), follow_symlinks=False)
+assert run("links").returncode == 0
+assert [os.lstat(name).st_atime for name in names + ["outside.link"]] == [5, 5, 5]
+
 # A socket can't be copied, so the run is refused before it alters anything.
 os.makedirs("sockets", 0o700)
 socket.socket(socket.AF_UNIX).bind("outside.sock")

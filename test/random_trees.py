@@ -9,9 +9,14 @@ import subprocess
 CUTOFF = 1_700_000_000
 SECOND = 10**9
 NAMES = ["a", "b", "c", "d e", "é"]
+KINDS = ["folder", "file", "link"] * 4 + ["hard link"] * 3 + ["pipe", "socket"]
 
 # Beside the tree, with a name that begins like the tree's. All of it would change if it were inside.
 NEIGHBOR = ["tree2", "tree2/folder", "tree2/folder/file", "tree2/folder/link"]
+
+
+def parent_of(path):
+    return os.path.dirname(path) or "."
 
 
 def build_neighbor(place):
@@ -30,21 +35,23 @@ def build(place, shape, noise, is_twin):
     build_neighbor(place)
     prefixes = [top, os.path.abspath(f"{place}/alias")]
     umask = noise.choice([0, 0o022, 0o077])
-    folders, files, paths = ["."], [], ["."]
+    folders, files, links, paths = ["."], [], [], ["."]
     for number in range(25):
         folder = shape.choice(folders)
         path = os.path.normpath(f"{folder}/{shape.choice(NAMES)}")
         if path in paths:
             continue
         at = f"{top}/{path}"
-        kind = shape.choice(["folder", "folder", "file", "file", "hard link", "link", "link"])
+        kind = shape.choice(KINDS)
         out = "../" * (path.count("/") + 1)
+        # A second name in another folder would make a link's spelling a real difference.
+        linkable = files + [link for link in links if not is_twin or parent_of(link) == folder]
         if kind == "folder":
             os.mkdir(at)
             os.chmod(at, 0o777 & ~umask)
             folders.append(path)
-        elif kind == "hard link" and files:
-            os.link(f"{top}/{shape.choice(files)}", at)
+        elif kind == "hard link" and linkable:
+            os.link(f"{top}/{shape.choice(linkable)}", at, follow_symlinks=False)
         elif kind == "link" and shape.random() < 0.2:
             os.symlink(f"./{out}{shape.choice(NEIGHBOR)}", at)
         elif kind == "link" and is_twin:
@@ -57,12 +64,18 @@ def build(place, shape, noise, is_twin):
             start = shape.choice(["", f"{shape.choice(prefixes)}/"])
             os.symlink(start + "/".join(words) + shape.choice(["", "", "/"]), at)
         else:
-            with open(at, "w") as file:
-                file.write(path)
+            if kind in ["pipe", "socket"]:
+                os.mknod(at, stat.S_IFIFO if kind == "pipe" else stat.S_IFSOCK)
+            else:
+                with open(at, "w") as file:
+                    file.write(path)
             os.chmod(at, shape.choice([0o666, 0o777, 0o444, 0o4777]) & ~umask)
             files.append(path)
-            if noise.random() < 0.4:
-                os.link(at, f"{place}/store/{number}")
+        if kind == "link":
+            links.append(path)
+        # test/copies.py has a shared socket, which is refused.
+        if kind in ["file", "link", "pipe"] and noise.random() < 0.4:
+            os.link(at, f"{place}/store/{number}", follow_symlinks=False)
         paths.append(path)
 
     pairs = [(a, b) for at, a in enumerate(files) for b in files[at + 1 :] if shape.random() < 0.4]
@@ -135,6 +148,16 @@ def details_outside(place, names):
     return details
 
 
+def names_of(found, path):
+    return [other for other in found if found[other].st_ino == found[path].st_ino]
+
+
+def standard_mode(mode):
+    if stat.S_ISLNK(mode):
+        return 0o777
+    return 0o755 if stat.S_ISDIR(mode) or (stat.S_ISREG(mode) and mode & 0o111) else 0o644
+
+
 def check(place, shape, noise, is_twin):
     top, paths, pairs = build(place, shape, noise, is_twin)
     old_links, outside = links_of(top, paths), names_outside(place)
@@ -156,13 +179,18 @@ def check(place, shape, noise, is_twin):
         assert target == old_links[path][0] or target == os.path.normpath(target), path
         assert target == old_links[path][0] or not os.path.isabs(target), path
 
+    for path in paths:
+        if not stat.S_ISLNK(old[path].st_mode):
+            assert names_of(new, path) == names_of(old, path), path
+
     altered = set()
     for path in paths:
         was, now = old[path], new[path]
         assert now.st_mtime_ns <= min(was.st_mtime_ns, CUTOFF * SECOND), path
         assert now.st_atime_ns == min(was.st_atime_ns, CUTOFF * SECOND), path
+        assert stat.S_IFMT(now.st_mode) == stat.S_IFMT(was.st_mode), path
+        assert stat.S_IMODE(now.st_mode) == standard_mode(was.st_mode), path
         if stat.S_ISREG(now.st_mode):
-            assert stat.S_IMODE(now.st_mode) == (0o755 if was.st_mode & 0o100 else 0o644), path
             with open(f"{top}/{path}") as file:
                 assert new[file.read()].st_ino == now.st_ino, path
         is_rewritten = path in new_links and new_links[path] != old_links[path]
