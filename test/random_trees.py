@@ -1,15 +1,26 @@
 #!/usr/bin/env python3
 # Normalizes random trees on the real disk, and lets the kernel judge each rule. Every tree is built
 # twice, in different places and with different times, umasks and link spellings.
+import collections
+import itertools
 import os
 import random
 import stat
 import subprocess
+import time
 
 CUTOFF = 1_700_000_000
 SECOND = 10**9
-NAMES = ["a", "b", "c", "d e", "é"]
+NOT_UTF8 = os.fsdecode(b"\xff")
+NAMES = ["a", "b", "c", "d e", "é", NOT_UTF8]
 KINDS = ["folder", "file", "link"] * 4 + ["hard link"] * 3 + ["pipe", "socket"]
+KIND_NAMES = {
+    stat.S_IFDIR: "folder",
+    stat.S_IFREG: "file",
+    stat.S_IFLNK: "link",
+    stat.S_IFIFO: "pipe",
+    stat.S_IFSOCK: "socket",
+}
 
 # Beside the tree, with a name that begins like the tree's. All of it would change if it were inside.
 NEIGHBOR = ["tree2", "tree2/folder", "tree2/folder/file", "tree2/folder/link"]
@@ -67,8 +78,8 @@ def build(place, shape, noise, is_twin):
             if kind in ["pipe", "socket"]:
                 os.mknod(at, stat.S_IFIFO if kind == "pipe" else stat.S_IFSOCK)
             else:
-                with open(at, "w") as file:
-                    file.write(path)
+                with open(at, "wb") as file:
+                    file.write(os.fsencode(path))
             os.chmod(at, shape.choice([0o666, 0o777, 0o444, 0o4777]) & ~umask)
             files.append(path)
         if kind == "link":
@@ -78,8 +89,25 @@ def build(place, shape, noise, is_twin):
             os.link(at, f"{place}/store/{number}", follow_symlinks=False)
         paths.append(path)
 
-    pairs = [(a, b) for at, a in enumerate(files) for b in files[at + 1 :] if shape.random() < 0.4]
+    entries = [path for path in paths if path in folders + files]
+    pairs = [pair for pair in itertools.combinations(entries, 2) if shape.random() < 0.2]
     return top, paths, pairs
+
+
+def declare(top, paths, pairs, noise):
+    """Lists the pairs in any order, and by any path that the kernel follows to the same file."""
+    ways = {}
+    for path in paths:
+        if reach(f"{top}/{path}"):
+            spellings = [path, f"./{path}", f"{top}/{path}"]
+            ways.setdefault(os.stat(f"{top}/{path}").st_ino, []).extend(spellings)
+
+    def any_way_to(path):
+        return noise.choice(ways[os.stat(f"{top}/{path}").st_ino])
+
+    lines = [f"{any_way_to(source)}\t{any_way_to(generated)}\n" for source, generated in pairs]
+    noise.shuffle(lines)
+    return "".join(lines)
 
 
 def set_times(top, paths, noise, is_twin):
@@ -99,22 +127,23 @@ def set_times(top, paths, noise, is_twin):
         os.utime(f"{top}/{path}", ns=(near_cutoff(), modified), follow_symlinks=False)
 
 
-def normalize(top, pairs):
+def normalize(top, declared):
     ended = subprocess.run(
         [os.environ["PROGRAM"], top, "--cutoff", str(CUTOFF), "--pairs", "-"],
-        input="".join(f"{source}\t{generated}\n" for source, generated in pairs),
+        input=declared,
         capture_output=True,
         encoding="utf-8",
+        errors="surrogateescape",
     )
     assert ended.returncode == 0, ended.stderr
-    inventory, changes = ended.stdout.split("\nChanges\n")
-    return inventory, {tuple(line.split("\t")[:2]) for line in changes.splitlines()}
+    inventory, changes = ended.stdout.replace("\\xff", NOT_UTF8).split("\nChanges\n")
+    return inventory.splitlines(), changes.splitlines()
 
 
-def reach(path):
+def reach(path, flags=0):
     """Returns the real path of what the kernel reaches, or None."""
     try:
-        descriptor = os.open(path, os.O_PATH)
+        descriptor = os.open(path, os.O_PATH | flags)
     except OSError:
         return None
     real = os.readlink(f"/proc/self/fd/{descriptor}")
@@ -122,9 +151,18 @@ def reach(path):
     return real
 
 
+# `entry` is what the target names, which may be another link, and `end` is where they all lead.
+Link = collections.namedtuple("Link", ["target", "entry", "end"])
+
+
 def links_of(top, paths):
-    links = [path for path in paths if os.path.islink(f"{top}/{path}")]
-    return {path: (os.readlink(f"{top}/{path}"), reach(f"{top}/{path}")) for path in links}
+    links = {}
+    for path in paths:
+        if os.path.islink(f"{top}/{path}"):
+            target = os.readlink(f"{top}/{path}")
+            entry = reach(os.path.join(top, parent_of(path), target), os.O_NOFOLLOW)
+            links[path] = Link(target, entry, reach(f"{top}/{path}"))
+    return links
 
 
 def names_outside(place):
@@ -158,59 +196,101 @@ def standard_mode(mode):
     return 0o755 if stat.S_ISDIR(mode) or (stat.S_ISREG(mode) and mode & 0o111) else 0o644
 
 
-def check(place, shape, noise, is_twin):
-    top, paths, pairs = build(place, shape, noise, is_twin)
-    old_links, outside = links_of(top, paths), names_outside(place)
-    set_times(place, outside, noise, is_twin)
-    set_times(top, paths, noise, is_twin)
-    old_outside = details_outside(place, outside)
-    old = {path: os.lstat(f"{top}/{path}") for path in paths}
+def time_text(nanos):
+    whole = time.strftime("%Y-%m-%dT%H:%M:%S", time.gmtime(nanos // SECOND))
+    return f"{whole}.{nanos % SECOND:09}".rstrip("0").rstrip(".") + "Z"
 
-    inventory, listed = normalize(top, pairs)
-    new = {path: os.lstat(f"{top}/{path}") for path in paths}
-    assert normalize(top, pairs) == (inventory, set()), "a second run did something"
-    for name, details in details_outside(place, outside).items():
-        assert details == old_outside[name], f"{name} is outside, and was altered"
-    assert names_outside(place) == outside
 
-    new_links = links_of(top, paths)
-    for path, (target, reached) in new_links.items():
-        assert reached == old_links[path][1], path
-        assert target == old_links[path][0] or target == os.path.normpath(target), path
-        assert target == old_links[path][0] or not os.path.isabs(target), path
+def mode_text(found):
+    return f"{stat.S_IMODE(found.st_mode):04o}"
 
-    for path in paths:
-        if not stat.S_ISLNK(old[path].st_mode):
-            assert names_of(new, path) == names_of(old, path), path
 
-    altered = set()
-    for path in paths:
+def inventory_of(found, links):
+    lines = ["Inventory"]
+    for path in sorted(found):
+        now, first_name = found[path], min(names_of(found, path))
+        kind = KIND_NAMES[stat.S_IFMT(now.st_mode)]
+        mode = "-" if kind == "link" else mode_text(now)
+        size = now.st_size if kind == "file" else "-"
+        line = f"{kind}\t{mode}\t{time_text(now.st_mtime_ns)}\t{size}\t{path}"
+        if kind == "link":
+            line += f"\t-> {links[path].target}"
+        elif path != first_name:
+            line += f"\t= {first_name}"
+        lines.append(line)
+    return lines
+
+
+def changes_between(old, new, old_links, new_links):
+    lines = []
+    for path in sorted(old):
         was, now = old[path], new[path]
-        assert now.st_mtime_ns <= min(was.st_mtime_ns, CUTOFF * SECOND), path
+        if path in old_links and new_links[path].target != old_links[path].target:
+            lines.append(f"target\t{path}\t{old_links[path].target}\t{new_links[path].target}")
+        elif now.st_ino != was.st_ino:
+            lines.append(f"copied\t{path}")
+        for what, before, after in [
+            ("mode", mode_text(was), mode_text(now)),
+            ("modified", time_text(was.st_mtime_ns), time_text(now.st_mtime_ns)),
+            ("accessed", time_text(was.st_atime_ns), time_text(now.st_atime_ns)),
+        ]:
+            if before != after:
+                lines.append(f"{what}\t{path}\t{before}\t{after}")
+    return lines
+
+
+def check_links(top, old_links, new_links):
+    for path, now in new_links.items():
+        was = old_links[path]
+        assert (now.entry, now.end) == (was.entry, was.end), path
+        if was.entry and f"{was.entry}/".startswith(f"{top}/"):
+            assert now.target == os.path.relpath(was.entry, f"{top}/{parent_of(path)}"), path
+        else:
+            assert now.target == was.target, path
+
+
+def check_entries(top, old, new, pairs):
+    paired = {old[path].st_ino for pair in pairs for path in pair}
+    for path, now in new.items():
+        was = old[path]
+        clamped = min(was.st_mtime_ns, CUTOFF * SECOND)
+        assert now.st_mtime_ns <= clamped, path
+        assert now.st_mtime_ns == clamped or was.st_ino in paired, path
         assert now.st_atime_ns == min(was.st_atime_ns, CUTOFF * SECOND), path
         assert stat.S_IFMT(now.st_mode) == stat.S_IFMT(was.st_mode), path
         assert stat.S_IMODE(now.st_mode) == standard_mode(was.st_mode), path
+        assert stat.S_ISLNK(now.st_mode) or names_of(new, path) == names_of(old, path), path
         if stat.S_ISREG(now.st_mode):
-            with open(f"{top}/{path}") as file:
-                assert new[file.read()].st_ino == now.st_ino, path
-        is_rewritten = path in new_links and new_links[path] != old_links[path]
-        differences = {
-            "mode": now.st_mode != was.st_mode,
-            "modified": now.st_mtime_ns != was.st_mtime_ns,
-            "accessed": now.st_atime_ns != was.st_atime_ns,
-            "target": is_rewritten,
-            "copied": now.st_ino != was.st_ino and not is_rewritten,
-        }
-        altered |= {(what, path) for what, differs in differences.items() if differs}
-    assert listed == altered, listed ^ altered
+            with open(f"{top}/{path}", "rb") as file:
+                assert os.fsdecode(file.read()) in names_of(old, path), path
 
     for source, generated in pairs:
         gap_before = old[generated].st_mtime_ns - old[source].st_mtime_ns
         gap = new[generated].st_mtime_ns - new[source].st_mtime_ns
         assert gap * gap_before > 0 or (gap_before == 0 and gap >= 0), (source, generated)
 
-    shown = [line.split("\t")[4] for line in inventory.splitlines()[1:]]
-    assert shown == sorted(paths)
+
+def check(place, shape, noise, is_twin):
+    top, paths, pairs = build(place, shape, noise, is_twin)
+    old_links, outside = links_of(top, paths), names_outside(place)
+    declared = declare(top, paths, pairs, noise)
+    set_times(place, outside, noise, is_twin)
+    set_times(top, paths, noise, is_twin)
+    old_outside = details_outside(place, outside)
+    old = {path: os.lstat(f"{top}/{path}") for path in paths}
+
+    inventory, listed = normalize(top, declared)
+    new = {path: os.lstat(f"{top}/{path}") for path in paths}
+    assert normalize(top, declared) == (inventory, []), "a second run did something"
+    for name, details in details_outside(place, outside).items():
+        assert details == old_outside[name], f"{name} is outside, and was altered"
+    assert names_outside(place) == outside
+
+    new_links = links_of(top, paths)
+    check_links(top, old_links, new_links)
+    check_entries(top, old, new, pairs)
+    assert inventory == inventory_of(new, new_links)
+    assert listed == changes_between(old, new, old_links, new_links)
     return inventory
 
 
@@ -218,5 +298,5 @@ for seed in range(int(os.environ.get("SEEDS", 60))):
     print("seed", seed)
     check(f"{seed}/wild", random.Random(seed), random.Random(f"wild {seed}"), False)
     first = check(f"{seed}/one", random.Random(seed), random.Random(f"one {seed}"), True)
-    second = check(f"{seed}/an/other", random.Random(seed), random.Random(f"other {seed}"), True)
+    second = check(f"{seed}/{NOT_UTF8}/other", random.Random(seed), random.Random(f"other {seed}"), True)
     assert first == second, "two builds have different inventories"
