@@ -1,8 +1,10 @@
 // normalize-tree TREE [--cutoff TIME] [--pair SOURCE GENERATED]... [--pairs FILE] [--dry-run]
 import cli
 import error
+import file_details
 import io
 import settings
+import unix { Metadata }
 import ./apply
 import ./cutoff { Cutoff }
 import ./links
@@ -46,6 +48,13 @@ fn declared_pairs(options: Options) -> List<Declared> {
   options.pair + pairs.read_all(io.reader_or_stdin(file.path()))
 }
 
+// Looks at the list of pairs without reading it, if it's a file.
+fn look_at_list(options: Options) -> Metadata? {
+  list = try options.pairs
+  if list.path() is some(path) { return file_details.metadata(path, follow: true) }
+  file_details.metadata_of(try io.open_stdin())
+}
+
 // It only fails before it has altered anything. From then on, it returns an exit code.
 fn run(options: Options) -> u8 {
   claim if options.dry_run or fails { apply.carry_out never called }
@@ -57,11 +66,13 @@ fn run(options: Options) -> u8 {
   ]
 
   latest = (options.cutoff else cutoff_from_environment()).time()
+  unread_list = look_at_list(options)
   declared = declared_pairs(options)
 
   top = io.Folder.open_to_edit(options.tree.path())
   _lock = top.lock(shared: options.dry_run)  // Runs on the same tree take turns.
   var tree = scan.read_tree(top)
+  if unread_list is some(list) { tree.discount_reading(list) }
   site = Site.of(options.tree.path())
 
   var warnings = List<Text>()

@@ -90,10 +90,9 @@ fn work_for(node: Node, modified: Time, cutoff: Time) -> Work {
   mode = modes.standard(node.kind, node.mode)
   if mode != node.mode { actions.push(:set_mode(mode)) }
 
-  // The scan itself may have moved the access time of a folder or a link, so that's put back.
-  was_read = node.kind is :folder | :link
+  // An access time that this run may have moved by reading is put back.
   accessed = min(node.accessed, cutoff)
-  if was_read or modified != node.modified or accessed != node.accessed {
+  if node.was_read or modified != node.modified or accessed != node.accessed {
     actions.push(:set_times(modified, accessed))
   }
 

@@ -36,6 +36,7 @@ pub data Node {
   target: Text,  // empty unless it's a symbolic link
   identity: Identity,
   link_count: Int,
+  was_read: Bool,  // if so, the disk may now have a later access time than `accessed`
 } where paths.size > 0
 
 pub fn Node.path(self) -> Str { @paths[0] }
@@ -77,6 +78,16 @@ pub fn Tree.of(take entries: List<Entry>) -> Tree {
   tree
 }
 
+// Takes back the access time of a file that this run read before its scan, if that's in the tree.
+pub fn Tree.discount_reading(edit self, unread: Metadata) {
+  for edit node in @nodes {
+    if node.identity == Identity.of(unread) and times.of(unread.accessed) < node.accessed {
+      node.accessed = times.of(unread.accessed)
+      node.was_read = true
+    }
+  }
+}
+
 fn node_of(entry: Entry) -> Node {
   metadata = entry.metadata
   Node {
@@ -89,5 +100,6 @@ fn node_of(entry: Entry) -> Node {
     target: entry.target,
     identity: Identity.of(metadata),
     link_count: metadata.links,
+    was_read: metadata.kind is :folder | :link,
   }
 }

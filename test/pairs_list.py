@@ -1,0 +1,20 @@
+#!/usr/bin/env python3
+# The list of pairs may be a file in the tree. Reading it mustn't leave its access time any later.
+import os
+import subprocess
+
+for tree, operand in [("named", "named/pairs"), ("redirected", "-")]:
+    os.mkdir(tree)
+    for name, text in [("a", ""), ("b", ""), ("pairs", "a\tb\n")]:
+        with open(f"{tree}/{name}", "w") as file:
+            file.write(text)
+        os.chmod(f"{tree}/{name}", 0o644)
+        os.utime(f"{tree}/{name}", (5, 5))
+    os.chmod(tree, 0o755)
+    os.utime(tree, (5, 5))
+
+    with open(f"{tree}/pairs") as file:
+        command = [os.environ["PROGRAM"], tree, "--cutoff", "100", "--pairs", operand]
+        ended = subprocess.run(command, stdin=file, capture_output=True, text=True)
+    assert ended.returncode == 0 and ended.stdout.endswith("\nChanges\n"), ended
+    assert os.stat(f"{tree}/pairs").st_atime == 5, tree
