@@ -24,12 +24,12 @@ pub Interrupted is Shown {
 pub fn carry_out(top: io.Folder, edit tree: Tree, plan: Plan, edit progress: Progress) {
   sockets.receive_signals([:int, :term, :hup], signals => {
     run = Run { top, signals }
+    run.take_steps(tree, plan.folder_modes, edit progress.done.folder_modes, edit progress.altering)
     if plan.removes_leftover {
       staging.remove(top)
       progress.done.removes_leftover = true
     }
 
-    run.take_steps(tree, plan.folder_modes, edit progress.done.folder_modes, edit progress.altering)
     if not plan.replacements.is_empty() {
       run.replace_all(edit tree, plan.replacements, edit progress) catch e {
         staging.remove(top) catch second { Log.line("normalize-tree: {second}") }

@@ -3,6 +3,7 @@
 import file_details { LastLink }
 import io
 import system
+import unix { FileInfo }
 import ./resolve { Found }
 import ./tree { Tree }
 
@@ -56,7 +57,12 @@ fn look_outside(real: Str) -> Found {
 
   metadata = found else return :nothing
   match metadata.kind {
-    :folder => :folder
+    // Not even `..` can be looked up in a folder that this user can't search.
+    :folder => if FileInfo.check_access(path, :execute) is :failed(:denied) {
+      :nothing
+    } else {
+      :folder
+    }
     :link => :link(system.decode_file_name(file_details.link_target(path)))
     else => :file
   }

@@ -14,9 +14,9 @@ pub data Replacement { node: Size, new_target: Text? }
 
 // The parts are carried out in this order.
 pub data Plan {
-  removes_leftover: Bool = false,
-  // These are early, since nothing can be replaced in a read-only folder.
+  // These are first, since nothing can be removed or replaced in a read-only folder.
   folder_modes: List<Step> = [],
+  removes_leftover: Bool = false,
   replacements: List<Replacement> = [],
   details: List<Step> = [],
 }

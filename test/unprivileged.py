@@ -1,0 +1,183 @@
+#!/usr/bin/env python3
+# Runs the tool with no privileges, on read-only folders and another user's files.
+#
+# Run as root, this keeps its user ID, but starts the tool with no capabilities. The kernel then
+# checks modes and owners as it does for an ordinary user. Only root can make another user's files,
+# so for anyone else those cases are left out.
+import ctypes
+import os
+import stat
+import subprocess
+
+CUTOFF = 1_700_000_000
+EARLY, LATE = CUTOFF - 1000, CUTOFF + 1000
+IS_ROOT = os.getuid() == 0
+OTHER_USER = 1234
+PR_CAPBSET_DROP = 24
+
+
+def drop_capabilities():
+    """A program that root starts gets the capabilities of the bounding set, so empty that."""
+    if IS_ROOT:
+        with open("/proc/sys/kernel/cap_last_cap") as file:
+            for capability in range(int(file.read()) + 1):
+                ctypes.CDLL(None).prctl(PR_CAPBSET_DROP, capability, 0, 0, 0)
+
+
+def start(*command):
+    return subprocess.run(command, capture_output=True, text=True, preexec_fn=drop_capabilities)
+
+
+def run(tree, *options):
+    return start(os.environ["PROGRAM"], tree, "--cutoff", str(CUTOFF), *options)
+
+
+def changes_by(tree, *options):
+    ended = run(tree, *options)
+    assert ended.returncode == 0, ended.stderr
+    return ended.stdout.split("\nChanges\n")[1].splitlines()
+
+
+def make_file(path, mode, time=LATE, owner=None):
+    os.makedirs(os.path.dirname(path), exist_ok=True)
+    with open(path, "w") as file:
+        file.write("contents")
+    if owner:
+        os.chown(path, owner, owner)
+    os.chmod(path, mode)
+    os.utime(path, (time, time))
+
+
+def share(path, mode, owner=None):
+    """Makes a file in the store, with a hard link at `path`, and returns its name in the store."""
+    stored = f"store/{path.replace('/', '-')}"
+    make_file(stored, mode, owner=owner)
+    os.makedirs(os.path.dirname(path), exist_ok=True)
+    os.link(stored, path)
+    return stored
+
+
+def details(path):
+    found = os.lstat(path)
+    return stat.S_IMODE(found.st_mode), found.st_mtime, found.st_uid
+
+
+def own(mode, time=CUTOFF):
+    return mode, time, os.getuid()
+
+
+def a_read_only_tree_is_normalized():
+    stored = share("sealed/lib/shared", 0o644)
+    os.setxattr(stored, "user.origin", b"build 7")
+    os.chmod(stored, 0o444)
+    make_file("sealed/lib/unreadable", 0)
+    os.symlink(os.path.abspath("sealed/lib/shared"), "sealed/lib/link")
+    for folder in ["sealed/lib", "sealed"]:
+        os.chmod(folder, 0o500)
+        os.utime(folder, (EARLY, EARLY))
+
+    changes_by("sealed")
+    assert changes_by("sealed") == []
+    assert details("sealed") == details("sealed/lib") == own(0o755, EARLY)
+    assert details("sealed/lib/shared") == details("sealed/lib/unreadable") == own(0o644)
+    assert os.getxattr("sealed/lib/shared", "user.origin") == b"build 7"
+    assert os.readlink("sealed/lib/link") == "shared"
+    assert details(stored) == own(0o444, LATE) and os.stat(stored).st_atime == LATE
+
+
+def a_leftover_is_removed_from_a_read_only_tree():
+    make_file("killed/.normalize-tree-staging/0-0", 0o600)
+    os.chmod("killed", 0o555)
+    assert "removed\t.normalize-tree-staging" in changes_by("killed")
+    assert os.listdir("killed") == []
+
+
+def a_folder_that_cannot_be_read_or_searched_is_refused():
+    make_file("closed/a", 0o600)
+    make_file("closed/folder/b", 0o600)
+    for mode in [0o300, 0o600]:
+        os.chmod("closed/folder", mode)
+        ended = run("closed")
+        os.chmod("closed/folder", 0o755)
+        assert ended.returncode == 2 and "access is denied" in ended.stderr, ended
+        assert details("closed/a") == own(0o600, LATE)
+
+
+def a_shared_file_that_cannot_be_read_stays_as_it_is():
+    stored = share("secret/a", 0o200)
+    ended = run("secret")
+    assert ended.returncode == 1 and "access is denied" in ended.stderr, ended
+    assert os.listdir("secret") == ["a"]
+    assert details("secret/a") == details(stored) == own(0o200, LATE)
+
+
+def a_link_through_a_closed_folder_outside_stays():
+    make_file("near/a", 0o644)
+    os.makedirs("private/below")
+    targets = {"below": "../private/below/../../near/a", "back": "../private/../near/a"}
+    for name, target in targets.items():
+        os.symlink(target, f"near/{name}")
+    os.chmod("private", 0)
+    changes_by("near")
+    os.chmod("private", 0o755)
+    assert {name: os.readlink(f"near/{name}") for name in targets} == targets
+
+
+def another_users_shared_file_gets_a_copy_of_our_own():
+    stored = share("borrowed/program", 0o4755, OTHER_USER)
+    os.mkfifo("store/pipe", 0o666)
+    os.symlink("program", "store/link")
+    for name in ["pipe", "link"]:
+        os.lchown(f"store/{name}", OTHER_USER, OTHER_USER)
+        os.link(f"store/{name}", f"borrowed/{name}", follow_symlinks=False)
+    outside = [stored, "store/pipe", "store/link"]
+    before = [details(path) for path in outside]
+
+    changes_by("borrowed")
+    assert changes_by("borrowed") == []
+    assert details("borrowed/program") == own(0o755) and details("borrowed/pipe") == own(0o644)
+    assert details("borrowed/link") == own(0o777)
+    assert [details(path) for path in outside] == before
+
+
+def another_users_file_that_needs_nothing_is_no_obstacle():
+    make_file("tidy/theirs", 0o644, EARLY, OTHER_USER)
+    changes_by("tidy")
+    assert details("tidy/theirs") == (0o644, EARLY, OTHER_USER)
+
+
+def another_users_source_stops_the_run_with_its_pair_in_order():
+    make_file("mixed/source", 0o644, LATE, OTHER_USER)
+    make_file("mixed/cache", 0o644, LATE + 1)
+    ended = run("mixed", "--pair", "source", "cache")
+    assert ended.returncode == 1 and ended.stdout.endswith("failed\tsource\n"), ended
+    assert details("mixed/source") == (0o644, LATE, OTHER_USER)
+    assert details("mixed/cache") == own(0o644, LATE + 1)
+
+
+def another_users_folder_stops_the_run_and_loses_nothing():
+    stored = share("foreign/theirs/a", 0o600)
+    os.chmod("foreign/theirs", 0o755)
+    os.chown("foreign/theirs", OTHER_USER, OTHER_USER)
+    ended = run("foreign")
+    assert ended.returncode == 1 and ended.stdout.endswith("failed\ttheirs/a\n"), ended
+    assert os.listdir("foreign") == ["theirs"]
+    assert details("foreign/theirs/a") == details(stored) == own(0o600, LATE)
+
+
+make_file("probe/unreadable", 0)
+if start("cat", "probe/unreadable").returncode == 0:
+    with open(os.environ["SKIP_FILE"], "w") as skip:
+        skip.write("the tool can't be started without privileges here")
+    raise SystemExit
+
+a_read_only_tree_is_normalized()
+a_leftover_is_removed_from_a_read_only_tree()
+a_folder_that_cannot_be_read_or_searched_is_refused()
+a_shared_file_that_cannot_be_read_stays_as_it_is()
+a_link_through_a_closed_folder_outside_stays()
+if IS_ROOT:
+    another_users_shared_file_gets_a_copy_of_our_own()
+    another_users_file_that_needs_nothing_is_no_obstacle()
+    another_users_source_stops_the_run_with_its_pair_in_order()
+    another_users_folder_stops_the_run_and_loses_nothing()
