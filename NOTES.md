@@ -21,7 +21,7 @@
 - Pipes and sockets get mode 644. A device keeps its mode.
 - A link to a link still names that link. Links on the way to it, or before a final slash, are resolved away.
 - An external link stays as it's written, and so does one that leads through /proc or a folder outside that this user can't search.
-- A link that gets stuck inside the tree, or whose new spelling would pass 4,095 bytes, stays with a warning.
+- A link stays with a warning if it gets stuck inside the tree, if its new spelling would pass 4,095 bytes, or if the system says that it names some other file than its spelling suggests.
 - A symbolic link that has several hard links becomes a separate link at each name.
 - A pair's path is followed through links, and may name a folder. Only modification times are kept in order. Two names of one file are no pair, and are ignored.
 - A pair can take a time from before the cutoff further back, even before 1970.

@@ -44,5 +44,11 @@ fn respell(site: Site, tree: Tree, folder: Str, target: Str) -> Outcome {
     panic("a link's new spelling leads somewhere else")
   }
 
+  // That check shares any mistake of the resolver's, so the system has the last word on the entry.
+  identity = tree.nodes[tree.by_path[entry]].identity
+  if spelled != target and site.ask_system(folder, target, identity) == false {
+    return :left("doesn't lead where its spelling says")
+  }
+
   :spelled(spelled)
 }

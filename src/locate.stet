@@ -5,7 +5,7 @@ import io
 import system
 import unix { FileInfo }
 import ./resolve { Found }
-import ./tree { Tree }
+import ./tree { Identity, Tree }
 
 // Where a tree is on this machine.
 pub type Site { top: Text }
@@ -24,6 +24,23 @@ pub fn Site.locate(self, tree: Tree, folder: Str, path: Str, last: LastLink) -> 
     :reached(real) => if @path_in_tree(real) is some(found) { :inside(found) } else { :outside }
     :stuck_at(real) => if @path_in_tree(real) is none { :outside } else { :broken }
   }
+}
+
+// Asks the system whether `path` from `folder` names this file. It's none if that won't say, as
+// when the whole path is too long, or a folder on the way can't be searched yet.
+pub fn Site.ask_system(self, folder: Str, path: Str, expected: Identity) -> Bool? {
+  whole = system.any_path(if path.starts_with("/") { "{path}" } else { "{@top}/{folder}/{path}" })
+
+  // A link before a final slash is followed, and the last name is never a link after that.
+  follow = path.ends_with("/") or path.ends_with("/.")
+  found = file_details.metadata(whole, follow: follow) catch io.Error {
+    reason: :denied | :invalid,
+    ..,
+  } {
+    return none
+  }
+
+  found is some(metadata) and Identity.of(metadata) == expected
 }
 
 fn Site.path_in_tree(self, real: Str) -> Text? {
