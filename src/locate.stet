@@ -20,7 +20,7 @@ pub type Lead =
 // Follows `path` from `folder`, which is a path in the tree.
 pub fn Site.locate(self, tree: Tree, folder: Str, path: Str, last: LastLink) -> Lead {
   start = if folder.is_empty() { @top } else { "{@top}/{folder}" }
-  match resolve.resolve(start, path, last, real => @look(tree, real)) {
+  match resolve.resolve(start, path, last, real => @look(tree, real), real => @can_search(real)) {
     :reached(real) => if @path_in_tree(real) is some(found) { :inside(found) } else { :outside }
     :stuck_at(real) => if @path_in_tree(real) is none { :outside } else { :broken }
   }
@@ -59,6 +59,12 @@ fn Site.look(self, tree: Tree, real: Str) -> Found {
   }
 }
 
+// A folder in the tree counts as open, since it's about to get the standard mode.
+fn Site.can_search(self, real: Str) -> Bool {
+  @path_in_tree(real) is not none
+    or FileInfo.check_access(system.any_path("{real}/"), :execute) is not :failed(:denied)
+}
+
 fn look_outside(real: Str) -> Found {
   // Links in /proc, such as /proc/self/cwd, lead somewhere else for each process that follows them.
   if real == "/proc" { return :nothing }
@@ -74,12 +80,7 @@ fn look_outside(real: Str) -> Found {
 
   metadata = found else return :nothing
   match metadata.kind {
-    // Not even `..` can be looked up in a folder that this user can't search.
-    :folder => if FileInfo.check_access(path, :execute) is :failed(:denied) {
-      :nothing
-    } else {
-      :folder
-    }
+    :folder => :folder
     :link => :link(system.decode_file_name(file_details.link_target(path)))
     else => :file
   }

@@ -19,12 +19,14 @@ pub fn resolve<E>(
   path: Str,
   last: LastLink,
   look: fn(Str) -> Found fails E,
+  can_search: fn(Str) -> Bool,
 ) -> Destination {
   var at: Text = start, pending = List<Text>(), links_followed = 0
   begin(path, edit at, edit pending)
   while pending.pop() is some(name) {
     if name is "" | "." { continue }
     if name == ".." {
+      if not can_search(at) { return :stuck_at(at) }  // For any other name, `look` finds that out.
       at = "{parent_of(at)}"
       continue
     }

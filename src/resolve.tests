@@ -1,6 +1,6 @@
 fn look(path: Str) -> Found {
   match path {
-    "/t" | "/t/lib" | "/t/lib/v2" => :folder
+    "/closed" | "/t" | "/t/lib" | "/t/lib/v2" => :folder
     "/t/lib/v2/x" | "/t/notes" => :file
     "/t/current" => :link("lib/v2")
     "/t/latest" => :link("current")
@@ -10,7 +10,9 @@ fn look(path: Str) -> Found {
   }
 }
 
-fn from_top(path: Str, last: LastLink) -> Destination { resolve("/t", path, last, look) }
+fn from_top(path: Str, last: LastLink) -> Destination {
+  resolve("/t", path, last, look, real => real != "/closed")
+}
 
 test from_top {
   ".//lib/./v2/", :keep_link      => :reached("/t/lib/v2")
@@ -25,6 +27,7 @@ test from_top {
   "notes/", :follow               => :stuck_at("/t/notes")
   "notes/../lib", :follow         => :stuck_at("/t/notes")
   "gone/../lib", :follow          => :stuck_at("/t/gone")
+  "/closed/../t", :follow         => :stuck_at("/closed")
   "loop", :follow                 => :stuck_at("/t/loop")
 }
 
