@@ -1,4 +1,6 @@
 // Decides all that a run will do, before anything is altered.
+part plan_terms
+
 import system
 import ./clamp { Pair }
 import ./modes
@@ -36,17 +38,106 @@ pub Impossible is Shown {
 
 // `new_targets` is by position in the tree's nodes.
 pub fn make(tree: Tree, cutoff: Time, pairs: [Pair], new_targets: Map<Size, Text>) -> Plan {
+  // No time ends up later than the cutoff, or later than it was.
+  claim if succeeds {
+    every i, node in tree.nodes {
+      result.after(i, node).modified <= min(node.modified, cutoff)
+        and result.after(i, node).accessed == min(node.accessed, cutoff)
+    }
+  }
+
+  // What's in no pair is only clamped.
+  claim if succeeds {
+    every i, node in tree.nodes {
+      if every pair in pairs { pair.source != i and pair.generated != i } {
+        result.after(i, node).modified == min(node.modified, cutoff)
+      }
+    }
+  }
+
+  // Declared pairs stay in order.
+  claim if succeeds {
+    every pair in pairs { keeps_order(result, pair, tree.nodes) }
+  }
+
+  // Everything ends up with its standard mode, and each new target goes to its own link.
+  claim if succeeds {
+    every i, node in tree.nodes {
+      result.after(i, node).mode == modes.standard(node.kind, node.mode)
+        and result.after(i, node).target == (new_targets.get(i) else node.target)
+    }
+  }
+
+  // A file with hard links outside the tree gets its own copy before it's altered.
+  claim if succeeds { copies_before_altering(result, tree.nodes) }
+  claim if succeeds { are_called_for(result.replacements, tree.nodes, new_targets) }
+
+  // Apart from a circle of pairs, only a shared socket or device is ever refused.
+  claim if fails Impossible { obstacle: :cannot_copy, .. } {
+    any node in tree.nodes { is_stuck(node) }
+  }
+
   new_times = clamp.new_times(tree.nodes.map(node => node.modified), pairs, cutoff) catch circle {
     fail Impossible { path: tree.nodes[circle.member].path(), obstacle: :circle }
   }
 
+  paired = Set.of(pairs.map(pair => pair.source) + pairs.map(pair => pair.generated))
+  plan = schedule(tree, new_times, cutoff, paired, new_targets)
+  prove every i, node in tree.nodes {
+    plan.after(i, node) == normalized(node, new_times[i], cutoff, new_targets.get(i))
+  } by {
+    needed_steps_normalize(plan, tree.nodes, new_times, cutoff, new_targets, i)
+  }
+
+  plan
+}
+
+fn schedule(
+  tree: Tree,
+  new_times: [Time],
+  cutoff: Time,
+  paired: Set<Size>,
+  new_targets: Map<Size, Text>,
+) -> Plan {
+  require new_times.size == tree.nodes.size
+  claim if succeeds { copies_before_altering(result, tree.nodes) }
+  claim if fails {
+    any node in tree.nodes { is_stuck(node) }
+  }
+
+  // It has all the steps and replacements that are needed, and no others.
+  claim if succeeds {
+    are_needed(result.folder_modes, tree.nodes, new_times, cutoff)
+      and are_needed(result.details, tree.nodes, new_times, cutoff)
+      and are_called_for(result.replacements, tree.nodes, new_targets)
+  }
+
+  claim if succeeds {
+    every i, node in tree.nodes {
+      result.covers(i, node, new_times[i], cutoff)
+        and (not new_targets.has(i) or replaces(result.replacements, i))
+    }
+  }
+
   // The earliest time is set first, so that every pair is in order even if the run stops partway.
+  claim if succeeds { is_earliest_first(result.details, new_times) }
+
   in_order =
     List<Size>.filled_by(tree.nodes.size, index => index).sorted_by(index => new_times[index])
 
-  paired = Set.of(pairs.map(pair => pair.source) + pairs.map(pair => pair.generated))
   var plan = Plan { removes_leftover: tree.has_leftover }, synced_for: Time? = none
-  for index in in_order {
+  for at, index in in_order {
+    invariant copies_before_altering(plan, tree.nodes)
+    invariant are_needed(plan.folder_modes, tree.nodes, new_times, cutoff)
+    invariant are_needed(plan.details, tree.nodes, new_times, cutoff)
+    invariant are_called_for(plan.replacements, tree.nodes, new_targets)
+    invariant every i in in_order[..at] { plan.covers(i, tree.nodes[i], new_times[i], cutoff) }
+    invariant every i in in_order[..at] { not new_targets.has(i) or replaces(plan.replacements, i) }
+    invariant is_earliest_first(plan.details, new_times)
+    invariant every step in plan.details {
+      every k in at..in_order.size { new_times[step.node] <= new_times[in_order[k]] }
+    }
+
     node = tree.nodes[index]
     work = work_for(node, new_times[index], cutoff)
     new_target = new_targets.get(index)
@@ -54,7 +145,12 @@ pub fn make(tree: Tree, cutoff: Time, pairs: [Pair], new_targets: Map<Size, Text
       plan.replacements.push(Replacement { node: index, new_target })
     }
 
-    for action in work.actions {
+    for taken, action in work.actions {
+      invariant every i in in_order[..at] { plan.covers(i, tree.nodes[i], new_times[i], cutoff) }
+      invariant every earlier in work.actions[..taken] { plan.takes(index, earlier) }
+      invariant is_earliest_first(plan.details, new_times)
+      invariant every step in plan.details { new_times[step.node] <= new_times[index] }
+
       is_folder_mode = node.kind is :folder and action is :set_mode(_)
       edit steps = if is_folder_mode { plan.folder_modes } else { plan.details }
 
@@ -86,6 +182,12 @@ fn work_for(node: Node, modified: Time, cutoff: Time) -> Work {
     result.actions.has(:set_times(modified, min(node.accessed, cutoff)))
   }
 
+  claim if succeeds {
+    every action: Action {
+      result.actions.has(action) == is_needed(action, node, modified, cutoff)
+    }
+  }
+
   var actions = List<Action>()
   mode = modes.standard(node.kind, node.mode)
   if mode != node.mode { actions.push(:set_mode(mode)) }
@@ -106,11 +208,26 @@ fn work_for(node: Node, modified: Time, cutoff: Time) -> Work {
 
 // Returns the tree as an inventory shows it once the plan has been carried out.
 pub fn Plan.outcome(self, take tree: Tree) -> Tree {
-  for replacement in @replacements {
+  spec nodes = old tree.nodes
+  claim result.nodes.size == nodes.size and identical(result.by_path, old tree.by_path)
+  claim every i, node in nodes { result.nodes[i] == @after(i, node) }
+
+  for at, replacement in @replacements {
+    invariant tree.nodes.size == nodes.size
+    invariant every i, node in nodes {
+      tree.nodes[i] == after_replacements(@replacements[..at], i, node)
+    }
+
     if replacement.new_target is some(target) { tree.nodes[replacement.node].target = target }
   }
 
-  for step in @folder_modes + @details {
+  steps = @folder_modes + @details
+  for at, step in steps {
+    invariant tree.nodes.size == nodes.size
+    invariant every i, node in nodes {
+      tree.nodes[i] == after_steps(steps[..at], i, after_replacements(@replacements, i, node))
+    }
+
     edit node = tree.nodes[step.node]
     match step.action {
       :set_mode(mode) => node.mode = mode

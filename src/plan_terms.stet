@@ -1,0 +1,184 @@
+// The terms that the claims about a plan use, and the lemmas that prove them. None of this runs.
+part of plan
+
+// The node at position `i` as the plan leaves it, if each part is carried out in its order.
+pub spec fn Plan.after(self, i: Int, node: Node) -> Node {
+  after_steps(@folder_modes + @details, i, after_replacements(@replacements, i, node))
+}
+
+spec fn after_replacements(replacements: [Replacement], i: Int, node: Node) -> Node {
+  last = replacements.last() else return node
+  before = after_replacements(replacements[..replacements.size - 1], i, node)
+  if last.node == i and last.new_target is some(target) {
+    Node { ..before, target }
+  } else {
+    before
+  }
+}
+
+spec fn after_steps(steps: [Step], i: Int, node: Node) -> Node {
+  last = steps.last() else return node
+  before = after_steps(steps[..steps.size - 1], i, node)
+  if last.node != i { return before }
+  match last.action {
+    :set_mode(mode) => Node { ..before, mode }
+    :set_times(modified, accessed) => Node { ..before, modified, accessed }
+  }
+}
+
+// A fresh file never looks stale, and a stale one never looks fresh.
+spec fn keeps_order(plan: Plan, pair: Pair, nodes: [Node]) -> Bool {
+  was = nodes[pair.generated].modified - nodes[pair.source].modified
+  now = plan.after(pair.generated, nodes[pair.generated]).modified
+    - plan.after(pair.source, nodes[pair.source]).modified
+
+  if was > 0 { now > 0 } else if was < 0 { now < 0 } else { now >= 0 }
+}
+
+// Only folders are altered ahead of the replacements, and a file that has a name outside the tree
+// is replaced before it's altered.
+spec fn copies_before_altering(plan: Plan, nodes: [Node]) -> Bool {
+  (every step in plan.folder_modes { step.node < nodes.size and nodes[step.node].kind is :folder })
+    and every step in plan.details {
+      step.node < nodes.size
+        and (not has_name_outside(nodes[step.node]) or replaces(plan.replacements, step.node))
+    }
+}
+
+// Nothing is replaced but what has a new target or a name outside the tree.
+spec fn are_called_for(
+  replacements: [Replacement],
+  nodes: [Node],
+  new_targets: Map<Size, Text>,
+) -> Bool {
+  every replacement in replacements {
+    replacement.node < nodes.size
+      and replacement.new_target == new_targets.get(replacement.node)
+      and (replacement.new_target is not none or has_name_outside(nodes[replacement.node]))
+  }
+}
+
+spec fn has_name_outside(node: Node) -> Bool {
+  node.kind is not :folder and node.link_count > node.paths.size
+}
+
+spec fn is_stuck(node: Node) -> Bool {
+  has_name_outside(node) and node.kind is not :file | :link | :pipe
+}
+
+spec fn replaces(replacements: [Replacement], i: Int) -> Bool {
+  any replacement in replacements { replacement.node == i }
+}
+
+spec fn has_step(steps: [Step], i: Int, action: Action) -> Bool {
+  any step in steps { step.node == i and step.action == action }
+}
+
+spec fn Plan.takes(self, i: Int, action: Action) -> Bool {
+  has_step(@folder_modes, i, action) or has_step(@details, i, action)
+}
+
+// Whether a node needs this action, if it's to end up with this modification time.
+spec fn is_needed(action: Action, node: Node, modified: Time, cutoff: Time) -> Bool {
+  match action {
+    :set_mode(mode) => mode == modes.standard(node.kind, node.mode) and mode != node.mode
+    :set_times(new_modified, accessed) => new_modified == modified
+      and accessed == min(node.accessed, cutoff)
+      and (node.was_read or modified != node.modified or accessed != node.accessed)
+  }
+}
+
+spec fn are_needed(steps: [Step], nodes: [Node], new_times: [Time], cutoff: Time) -> Bool {
+  every step in steps {
+    step.node < nodes.size
+      and step.node < new_times.size
+      and is_needed(step.action, nodes[step.node], new_times[step.node], cutoff)
+  }
+}
+
+// The plan has every step that the node at position `i` needs.
+spec fn Plan.covers(self, i: Int, node: Node, modified: Time, cutoff: Time) -> Bool {
+  every action: Action {
+    if is_needed(action, node, modified, cutoff) { @takes(i, action) }
+  }
+}
+
+spec fn is_earliest_first(steps: [Step], new_times: [Time]) -> Bool {
+  every k in 0..steps.size {
+    every j in 0..k { new_times[steps[j].node] <= new_times[steps[k].node] }
+  }
+}
+
+proof fn replacements_set_target(replacements: [Replacement], i: Int, node: Node, target: Text?) {
+  require every replacement in replacements {
+    replacement.node != i or replacement.new_target == target
+  }
+
+  claim after_replacements(replacements, i, node)
+    == if replaces(replacements, i) {
+      Node { ..node, target: target else node.target }
+    } else {
+      node
+    }
+
+  if replacements.size > 0 {
+    replacements_set_target(replacements[..replacements.size - 1], i, node, target)
+  }
+}
+
+// `goal` has the mode and the times that all of the steps for position `i` agree on.
+proof fn steps_set_details(steps: [Step], i: Int, node: Node, goal: Node) {
+  spec set_mode = Action.set_mode(goal.mode)
+  spec set_times = Action.set_times(goal.modified, goal.accessed)
+
+  require every step in steps {
+    step.node != i or step.action == set_mode or step.action == set_times
+  }
+
+  claim after_steps(steps, i, node) == Node {
+    ..node,
+    mode: if has_step(steps, i, set_mode) { goal.mode } else { node.mode },
+    modified: if has_step(steps, i, set_times) { goal.modified } else { node.modified },
+    accessed: if has_step(steps, i, set_times) { goal.accessed } else { node.accessed },
+  }
+
+  if steps.size > 0 { steps_set_details(steps[..steps.size - 1], i, node, goal) }
+}
+
+spec fn normalized(node: Node, modified: Time, cutoff: Time, new_target: Text?) -> Node {
+  Node {
+    ..node,
+    mode: modes.standard(node.kind, node.mode),
+    modified,
+    accessed: min(node.accessed, cutoff),
+    target: new_target else node.target,
+  }
+}
+
+// A plan that has all the steps that a node needs, and no others, normalizes it.
+proof fn needed_steps_normalize(
+  plan: Plan,
+  nodes: [Node],
+  new_times: [Time],
+  cutoff: Time,
+  new_targets: Map<Size, Text>,
+  i: Size,
+) {
+  require i < nodes.size, nodes.size == new_times.size
+  require are_needed(plan.folder_modes, nodes, new_times, cutoff)
+  require are_needed(plan.details, nodes, new_times, cutoff)
+  require are_called_for(plan.replacements, nodes, new_targets)
+  require plan.covers(i, nodes[i], new_times[i], cutoff)
+  require not new_targets.has(i) or replaces(plan.replacements, i)
+
+  spec goal = normalized(nodes[i], new_times[i], cutoff, new_targets.get(i))
+  claim plan.after(i, nodes[i]) == goal
+
+  spec steps = plan.folder_modes + plan.details
+  spec set_mode = Action.set_mode(goal.mode)
+  spec set_times = Action.set_times(goal.modified, goal.accessed)
+  replacements_set_target(plan.replacements, i, nodes[i], new_targets.get(i))
+  steps_set_details(steps, i, after_replacements(plan.replacements, i, nodes[i]), goal)
+  prove if is_needed(set_mode, nodes[i], new_times[i], cutoff) { has_step(steps, i, set_mode) }
+  prove if is_needed(set_times, nodes[i], new_times[i], cutoff) { has_step(steps, i, set_times) }
+}
