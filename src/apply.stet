@@ -4,9 +4,9 @@ import sockets { SignalQueue }
 import unix { FileControl, SignalKind }
 import ./alter
 import ./bookmark { Bookmark }
-import ./plan { Plan, Replacement, Step }
-import ./staging
-import ./tree { Tree }
+import ./plan { Action, Plan, Replacement, Step }
+import ./staging { Staging }
+import ./tree { Node, Tree }
 
 pub data Progress {
   done: Plan = Plan {},
@@ -22,6 +22,15 @@ pub Interrupted is Shown {
 // Stops at the first failure, since going on could put a pair out of order. A signal to stop is
 // only heeded between steps. A node that's replaced gets its new identity in `tree`.
 pub fn carry_out(top: io.Folder, edit tree: Tree, plan: Plan, edit progress: Progress) {
+  // A run that finishes has done all of the plan.
+  claim if succeeds and old progress.done == Plan {} { progress.done == plan }
+
+  // Its copies are all in place before any file's mode or time is set.
+  claim before Run.take_steps(_, _, steps, _, _) {
+    steps == plan.folder_modes
+      or (steps == plan.details and (plan.replacements.is_empty() or Run.replace_all returned _))
+  }
+
   sockets.receive_signals([:int, :term, :hup], signals => {
     run = Run { top, signals }
     run.take_steps(tree, plan.folder_modes, edit progress.done.folder_modes, edit progress.altering)
@@ -68,6 +77,38 @@ fn Run.stop_if_asked(self) {
 }
 
 fn Run.replace_all(self, edit tree: Tree, replacements: [Replacement], edit progress: Progress) {
+  // Each replacement is made from its own node, and a link gets the target that was planned for it.
+  claim before Staging.add(_, _, number, node, target) {
+    number < replacements.size
+      and node == (old tree.nodes)[replacements[number].node]
+      and target == (replacements[number].new_target else node.target)
+  }
+
+  // No name is given to a copy until all the copies are whole and synced.
+  claim before Staging.sync(_) {
+    Staging.add.calls.size == replacements.size and Staging.add never failed
+  }
+
+  claim before Staging.put_in_place(_, _, number, node) {
+    Staging.sync returned _
+      and number == Staging.put_in_place.calls.size
+      and node.paths == (old tree.nodes)[replacements[number].node].paths
+  }
+
+  claim if succeeds {
+    Staging.put_in_place.calls.size == replacements.size and Staging.put_in_place never failed
+  }
+
+  claim if succeeds {
+    progress.done
+      == Plan { ..old progress.done, replacements: old progress.done.replacements + replacements }
+  }
+
+  claim tree.nodes.size == (old tree.nodes).size
+  claim every i, node in old tree.nodes {
+    tree.nodes[i] == Node { ..node, identity: tree.nodes[i].identity }
+  }
+
   staged = staging.create(@top)
   for number, replacement in replacements {
     @stop_if_asked()
@@ -88,8 +129,31 @@ fn Run.replace_all(self, edit tree: Tree, replacements: [Replacement], edit prog
 }
 
 fn Run.take_steps(self, tree: Tree, steps: [Step], edit done: List<Step>, edit altering: Size?) {
+  // The steps are taken in order, each on its own node, and none after one that failed.
+  claim before alter.set_mode(_, node, mode) { is_next(:set_mode(mode), node, steps, tree) }
+  claim before alter.set_times(_, node, modified, accessed) {
+    is_next(:set_times(modified, accessed), node, steps, tree)
+  }
+
+  claim if succeeds {
+    steps_begun() == steps.size and has_no_step_failed() and done == old done + steps
+  }
+
+  claim never uses files except [files.read, alter.set_mode, alter.set_times, sync]
+
+  // If it stops, each step that was begun is listed as done, or its node as failed.
+  claim if fails {
+    spec finished = done.size - (old done).size
+    0 <= finished < steps.size
+      and done == old done + steps[..finished]
+      and (steps_begun() == finished
+        or (steps_begun() == finished + 1 and altering == steps[finished].node))
+  }
+
   var place = Bookmark.new(@top)
-  for step in steps {
+  for at, step in steps {
+    invariant steps_begun() == at and has_no_step_failed() and done == old done + steps[..at]
+
     @stop_if_asked()
     if step.syncs_first { sync(@top, tree) }
     altering = step.node
@@ -102,4 +166,17 @@ fn Run.take_steps(self, tree: Tree, steps: [Step], edit done: List<Step>, edit a
     altering = none
     done.push(step)
   }
+}
+
+spec fn steps_begun() -> Int { alter.set_mode.calls.size + alter.set_times.calls.size }
+
+spec fn has_no_step_failed() -> Bool {
+  alter.set_mode never failed and alter.set_times never failed
+}
+
+spec fn is_next(action: Action, node: Node, steps: [Step], tree: Tree) -> Bool {
+  has_no_step_failed()
+    and steps.get(steps_begun()) is some(step)
+    and step.action == action
+    and tree.nodes.get(step.node) == node
 }

@@ -58,6 +58,28 @@ fn look_at_list(options: Options) -> Metadata? {
 // It only fails before it has altered anything. From then on, it returns an exit code.
 fn run(options: Options) -> u8 {
   claim if options.dry_run or fails { apply.carry_out never called }
+
+  // The plan is made from the given cutoff, and from the pairs and links of the tree that it's for.
+  claim before plan.make(given, time, found, targets) {
+    (if options.cutoff is some(chosen) { time == chosen.time() })
+      and (last pairs.find(_, searched, _, _) returned all_found
+        and identical(searched, given)
+        and all_found == found)
+      and (last links.new_targets(_, linked, _) returned all_targets
+        and identical(linked, given)
+        and identical(all_targets, targets))
+  }
+
+  // An inventory is only printed once the plan has been carried out, or in a dry run.
+  claim before report.inventory(_) { options.dry_run or apply.carry_out returned _ }
+
+  // What's carried out is the plan that was made for this tree.
+  claim before apply.carry_out(_, altered, carried_out, _) {
+    last plan.make(given, _, _, _) returned made
+      and identical(given, altered)
+      and made == carried_out
+  }
+
   claim never uses files except [
     files.read,
     io.Folder.open_to_edit,
