@@ -3,15 +3,24 @@ import system
 import ./locate { Site }
 import ./report
 import ./spelling
-import ./tree { Tree, parent_of }
+import ./tree { Node, Tree, parent_of }
 
 // The most that Linux stores in a link.
 const max_target_bytes = 4095
 
 // Returns the new target of each link that needs one, by its position in the tree's nodes.
 pub fn new_targets(site: Site, tree: Tree, edit warnings: List<Text>) -> Map<Size, Text> {
+  // Only a link gets a new target, and that reaches the same entry from the link's own folder.
+  claim if succeeds {
+    every index, target in result {
+      index < tree.nodes.size and may_replace(target, tree.nodes[index])
+    }
+  }
+
   var targets = Map<Size, Text>()
   for index, node in tree.nodes {
+    invariant every i, target in targets { i < index and may_replace(target, tree.nodes[i]) }
+
     if node.kind is not :link { continue }
     match respell(site, tree, parent_of(node.path()), node.target) {
       :spelled(target) => if target != node.target { targets[index] = target }
@@ -24,10 +33,35 @@ pub fn new_targets(site: Site, tree: Tree, edit warnings: List<Text>) -> Map<Siz
   targets
 }
 
+spec fn may_replace(target: Str, node: Node) -> Bool {
+  node.kind is :link and reach_the_same(node.target, target, parent_of(node.path()))
+}
+
+// The resolver found an entry for the old spelling, and the new one leads there.
+spec fn reach_the_same(old_text: Str, new_text: Str, folder: Str) -> Bool {
+  any Site.locate(_, _, start, path, how) returned lead {
+    start == folder
+      and path == old_text
+      and how is :keep_link
+      and lead is :inside(entry)
+      and (not spelling.is_plain(entry) or spelling.leads_to(new_text, folder, entry))
+  }
+}
+
 type Outcome = spelled(Text) | external | left(why: Text)
 
 // A link to a link still names that link, so a chain such as libx.so, libx.so.1, libx.so.1.2 stays.
 fn respell(site: Site, tree: Tree, folder: Str, target: Str) -> Outcome {
+  claim if succeeds and result is :spelled(spelled) { reach_the_same(target, spelled, folder) }
+
+  // A link is never respelled against the system's word.
+  claim if succeeds and result is :spelled(spelled) and spelled != target {
+    last Site.ask_system(_, start, path, _) returned answer
+      and start == folder
+      and path == target
+      and answer != false
+  }
+
   entry = match site.locate(tree, folder, target, :keep_link) {
     :inside(path) => path
     :broken => return :left("reaches nothing")

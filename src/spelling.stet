@@ -1,13 +1,24 @@
 // The one way to write a link from one place in a tree to another.
+part spelling_terms
 
 // Returns the shortest relative path from `folder` to `entry`, which are both paths in the tree.
 pub fn relative(folder: Str, entry: Str) -> Text {
+  claim if is_plain(entry) { leads_to(result, folder, entry) }
+
   way = route(names_of(folder), names_of(entry))
-  names = List<Text>.filled(way.ups, "..") + way.downs
-  if names.is_empty() { "." } else { names.join("/") }
+  ups = way.ups
+  names = List<Text>.filled(ups, "..") + way.downs
+  text: Text = if names.is_empty() { "." } else { names.join("/") }
+  prove if is_plain(entry) { leads_to(text, folder, entry) } by {
+    route_leads_there(text, folder, entry, ups, names.map(name => name.bytes))
+  }
+
+  text
 }
 
 fn names_of(path: Str) -> List<Text> {
+  claim result.map(name => name.bytes) == names_in(path)
+
   if path.is_empty() { [] } else { path.split('/').map(name => "{name}") }
 }
 
