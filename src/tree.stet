@@ -56,9 +56,21 @@ pub data Tree {
 }
 
 pub fn Tree.of(take entries: List<Entry>) -> Tree {
+  // A node's paths are all names of its own file, and each entry is counted once. Otherwise a file
+  // with a name outside the tree could pass for one that has none.
+  claim every node in result.nodes { is_named_by(node, old entries) }
+  claim result.nodes.sum(node => node.paths.size) == (old entries).size
+
+  spec seen = entries
   entries.sort_by(entry => entry.path[..])
   var tree = Tree { nodes: [], by_path: Map() }, by_identity = Map<Identity, Size>()
-  for entry in entries {
+  for at, entry in entries {
+    invariant every node in tree.nodes { is_named_by(node, seen) }
+    invariant tree.nodes.sum(node => node.paths.size) == at
+    invariant every identity, i in by_identity {
+      i < tree.nodes.size and tree.nodes[i].identity == identity
+    }
+
     // Two names of one symbolic link can lead to different places, so each is a node of its own.
     can_have_other_names = entry.metadata.links > 1 and entry.metadata.kind is not :folder | :link
     index = if can_have_other_names {
@@ -76,6 +88,19 @@ pub fn Tree.of(take entries: List<Entry>) -> Tree {
   }
 
   tree
+}
+
+spec fn is_named_by(node: Node, entries: [Entry]) -> Bool {
+  (any entry in entries {
+    entry.path == node.paths[0] and entry.metadata.links == node.link_count
+  })
+    and every path in node.paths {
+      any entry in entries {
+        entry.path == path
+          and entry.metadata.device == node.identity.device
+          and entry.metadata.inode == node.identity.inode
+      }
+    }
 }
 
 // Takes back the access time of a file that this run read before its scan, if that's in the tree.
