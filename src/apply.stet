@@ -135,6 +135,12 @@ fn Run.take_steps(self, tree: Tree, steps: [Step], edit done: List<Step>, edit a
     is_next(:set_times(modified, accessed), node, steps, tree)
   }
 
+  // A time isn't set until each sync that the steps so far ask for has been made.
+  claim before alter.set_times(_, _, _, _) {
+    sync never failed
+      and sync.calls.size == steps[..steps_begun() + 1].count(step => step.syncs_first)
+  }
+
   claim if succeeds {
     steps_begun() == steps.size and has_no_step_failed() and done == old done + steps
   }
@@ -153,6 +159,7 @@ fn Run.take_steps(self, tree: Tree, steps: [Step], edit done: List<Step>, edit a
   var place = Bookmark.new(@top)
   for at, step in steps {
     invariant steps_begun() == at and has_no_step_failed() and done == old done + steps[..at]
+    invariant sync never failed and sync.calls.size == steps[..at].count(step => step.syncs_first)
 
     @stop_if_asked()
     if step.syncs_first { sync(@top, tree) }

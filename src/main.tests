@@ -104,6 +104,9 @@ test "a disk that ignores a mode stops the run" with scenarios {
       stdout: "Changes\nfailed\ta\n",
       stderr: "normalize-tree: stopped before the end: a: this disk can't store its standard mode\n",
     }
+
+    folder("u")
+    expect run_command("/u").stdout == "Changes\nfailed\t.\n"
   })
 }
 

@@ -60,6 +60,10 @@ pub fn make(tree: Tree, cutoff: Time, pairs: [Pair], new_targets: Map<Size, Text
     every pair in pairs { keeps_order(result, pair, tree.nodes) }
   }
 
+  claim before schedule(_, _, _, paired, _) {
+    every pair in pairs { paired.has(pair.source) and paired.has(pair.generated) }
+  }
+
   // Everything ends up with its standard mode, and each new target goes to its own link.
   claim if succeeds {
     every i, node in tree.nodes {
@@ -121,6 +125,9 @@ fn schedule(
 
   // The earliest time is set first, so that every pair is in order even if the run stops partway.
   claim if succeeds { is_earliest_first(result.details, new_times) }
+  claim if succeeds {
+    syncs_before_moving(result.details, tree.nodes, new_times, paired)
+  }
 
   in_order =
     List<Size>.filled_by(tree.nodes.size, index => index).sorted_by(index => new_times[index])
@@ -134,6 +141,8 @@ fn schedule(
     invariant every i in in_order[..at] { plan.covers(i, tree.nodes[i], new_times[i], cutoff) }
     invariant every i in in_order[..at] { not new_targets.has(i) or replaces(plan.replacements, i) }
     invariant is_earliest_first(plan.details, new_times)
+    invariant syncs_before_moving(plan.details, tree.nodes, new_times, paired)
+    invariant if synced_for is some(time) { syncs_for(plan.details, new_times, time) }
     invariant every step in plan.details {
       every k in at..in_order.size { new_times[step.node] <= new_times[in_order[k]] }
     }
@@ -149,6 +158,8 @@ fn schedule(
       invariant every i in in_order[..at] { plan.covers(i, tree.nodes[i], new_times[i], cutoff) }
       invariant every earlier in work.actions[..taken] { plan.takes(index, earlier) }
       invariant is_earliest_first(plan.details, new_times)
+      invariant syncs_before_moving(plan.details, tree.nodes, new_times, paired)
+      invariant if synced_for is some(time) { syncs_for(plan.details, new_times, time) }
       invariant every step in plan.details { new_times[step.node] <= new_times[index] }
 
       is_folder_mode = node.kind is :folder and action is :set_mode(_)

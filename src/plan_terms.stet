@@ -109,6 +109,26 @@ spec fn is_earliest_first(steps: [Step], new_times: [Time]) -> Bool {
   }
 }
 
+// Each step that moves one of these files comes at or after a sync among the steps for its time.
+spec fn syncs_before_moving(
+  steps: [Step],
+  nodes: [Node],
+  new_times: [Time],
+  paired: Set<Size>,
+) -> Bool {
+  every k, step in steps {
+    if paired.has(step.node)
+        and step.action is :set_times(modified, _)
+        and modified != nodes[step.node].modified {
+      syncs_for(steps[..k + 1], new_times, modified)
+    }
+  }
+}
+
+spec fn syncs_for(steps: [Step], new_times: [Time], time: Time) -> Bool {
+  any step in steps { step.syncs_first and new_times[step.node] == time }
+}
+
 proof fn replacements_set_target(replacements: [Replacement], i: Int, node: Node, target: Text?) {
   require every replacement in replacements {
     replacement.node != i or replacement.new_target == target

@@ -50,6 +50,8 @@ pub fn Staging.put_in_place(self, top: io.Folder, number: Size, node: Node) -> I
 
 // Removes the staging folder, if there is one. It fails if that holds anyone else's files.
 pub fn remove(top: io.Folder) {
+  claim before io.Folder.remove(_, name, _) { name == staging_name or is_staged_name(name) }
+
   if not top.exists(staging_name) { return }
   folder = top.subfolder(staging_name)
   for name in folder.list_names() {
