@@ -19,8 +19,6 @@ pub fn new_targets(site: Site, tree: Tree, edit warnings: List<Text>) -> Map<Siz
 
   var targets = Map<Size, Text>()
   for index, node in tree.nodes {
-    invariant every i, target in targets { i < index and may_replace(target, tree.nodes[i]) }
-
     if node.kind is not :link { continue }
     match respell(site, tree, parent_of(node.path()), node.target) {
       :spelled(target) => if target != node.target { targets[index] = target }

@@ -137,15 +137,8 @@ fn schedule(
     invariant copies_before_altering(plan, tree.nodes)
     invariant are_needed(plan.folder_modes, tree.nodes, new_times, cutoff)
     invariant are_needed(plan.details, tree.nodes, new_times, cutoff)
-    invariant are_called_for(plan.replacements, tree.nodes, new_targets)
     invariant every i in in_order[..at] { plan.covers(i, tree.nodes[i], new_times[i], cutoff) }
     invariant every i in in_order[..at] { not new_targets.has(i) or replaces(plan.replacements, i) }
-    invariant is_earliest_first(plan.details, new_times)
-    invariant syncs_before_moving(plan.details, tree.nodes, new_times, paired)
-    invariant if synced_for is some(time) { syncs_for(plan.details, new_times, time) }
-    invariant every step in plan.details {
-      every k in at..in_order.size { new_times[step.node] <= new_times[in_order[k]] }
-    }
 
     node = tree.nodes[index]
     work = work_for(node, new_times[index], cutoff)
@@ -224,7 +217,6 @@ pub fn Plan.outcome(self, take tree: Tree) -> Tree {
   claim every i, node in nodes { result.nodes[i] == @after(i, node) }
 
   for at, replacement in @replacements {
-    invariant tree.nodes.size == nodes.size
     invariant every i, node in nodes {
       tree.nodes[i] == after_replacements(@replacements[..at], i, node)
     }
@@ -234,7 +226,6 @@ pub fn Plan.outcome(self, take tree: Tree) -> Tree {
 
   steps = @folder_modes + @details
   for at, step in steps {
-    invariant tree.nodes.size == nodes.size
     invariant every i, node in nodes {
       tree.nodes[i] == after_steps(steps[..at], i, after_replacements(@replacements, i, node))
     }

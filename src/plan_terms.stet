@@ -199,6 +199,10 @@ proof fn needed_steps_normalize(
   spec set_times = Action.set_times(goal.modified, goal.accessed)
   replacements_set_target(plan.replacements, i, nodes[i], new_targets.get(i))
   steps_set_details(steps, i, after_replacements(plan.replacements, i, nodes[i]), goal)
+
+  // If no step sets its mode, that was right already.
   prove if is_needed(set_mode, nodes[i], new_times[i], cutoff) { has_step(steps, i, set_mode) }
+
+  // The same goes for its times.
   prove if is_needed(set_times, nodes[i], new_times[i], cutoff) { has_step(steps, i, set_times) }
 }

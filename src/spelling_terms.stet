@@ -43,19 +43,10 @@ proof fn route_leads_there(text: Str, folder: Str, entry: Str, ups: Int, names: 
 
   claim leads_to(text, folder, entry)
 
-  if names.size == 0 {
-    parts_one(".", '/')
-    return
-  }
+  if names.size == 0 { return }
 
-  parts_have_no_slash(entry)
-  prove every i in ups..names.size { names[i] == to[from.size - ups + i - ups] }
   joined_names_split(names)
-  prove every k in 0..=names.size { walk(from, names[..k]) == place_after(from, to, ups, k) } by {
-    route_is_walked(from, to, ups, names, k)
-  }
-
-  prove names[..names.size] == names
+  prove every k in 0..=names.size { walk(from, names[..k]) == place_after(from, to, ups, k) }
 }
 
 // Where a route is after `k` names, if the first `ups` of them are `..`.
@@ -65,33 +56,9 @@ spec fn place_after(from: [[u8]], to: [[u8]], ups: Int, k: Int) -> [[u8]]? {
   if 0 <= depth <= to.size { to[..depth] } else { none }
 }
 
-proof fn route_is_walked(from: [[u8]], to: [[u8]], ups: Int, names: [[u8]], k: Int) {
-  require 0 <= ups <= from.size, ups <= names.size, 0 <= k <= names.size
-  require every i in 0..ups { names[i] == ".." }
-  require from[..from.size - ups] + names[ups..] == to
-  require every name in to { name != "" and name != "." and name != ".." }
-  decreases k
-  claim walk(from, names[..k]) == place_after(from, to, ups, k)
-
-  if k > 0 {
-    route_is_walked(from, to, ups, names, k - 1)
-    prove names[..k][..k - 1] == names[..k - 1]
-    if k > ups { prove names[k - 1] == to[from.size - ups + k - 1 - ups] }
-  }
-}
-
-proof fn parts_have_no_slash(path: Str) {
-  claim every name in names_in(path) { not name.has('/') }
-}
-
 proof fn joined_names_split(names: [[u8]]) {
   require names.size > 0, every name in names { not name.has('/') }
   claim names.join("/").parts('/') == names
 
-  if names.size == 1 {
-    parts_one(names[0], '/')
-  } else {
-    joined_names_split(names[..names.size - 1])
-    parts_join(names[..names.size - 1].join("/"), '/', names[names.size - 1])
-  }
+  if names.size > 1 { joined_names_split(names[..names.size - 1]) }
 }

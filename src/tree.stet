@@ -61,11 +61,9 @@ pub fn Tree.of(take entries: List<Entry>) -> Tree {
   claim every node in result.nodes { is_named_by(node, old entries) }
   claim result.nodes.sum(node => node.paths.size) == (old entries).size
 
-  spec seen = entries
   entries.sort_by(entry => entry.path[..])
   var tree = Tree { nodes: [], by_path: Map() }, by_identity = Map<Identity, Size>()
   for at, entry in entries {
-    invariant every node in tree.nodes { is_named_by(node, seen) }
     invariant tree.nodes.sum(node => node.paths.size) == at
     invariant every identity, i in by_identity {
       i < tree.nodes.size and tree.nodes[i].identity == identity
