@@ -18,3 +18,15 @@ for tree, operand in [("named", "named/pairs"), ("redirected", "-")]:
         ended = subprocess.run(command, stdin=file, capture_output=True, text=True)
     assert ended.returncode == 0 and ended.stdout.endswith("\nChanges\n"), ended
     assert os.stat(f"{tree}/pairs").st_atime == 5, tree
+
+# A list that's redirected from a file counts as much as one that's piped.
+os.mkdir("late")
+for name, time in [("source", 200), ("cache", 300)]:
+    open(f"late/{name}", "w").close()
+    os.utime(f"late/{name}", (time, time))
+with open("list", "w") as file:
+    file.write("source\tcache\n")
+with open("list") as file:
+    command = [os.environ["PROGRAM"], "late", "--cutoff", "100", "--pairs", "-"]
+    subprocess.run(command, stdin=file, capture_output=True, check=True)
+assert [os.stat(f"late/{name}").st_mtime for name in ["source", "cache"]] == [99, 100]
