@@ -5,6 +5,7 @@ import collections
 import itertools
 import os
 import random
+import shlex
 import stat
 import subprocess
 import time
@@ -21,6 +22,12 @@ KIND_NAMES = {
     stat.S_IFIFO: "pipe",
     stat.S_IFSOCK: "socket",
 }
+
+# Every way to give the tool its pairs.
+WAYS = ["--pair", "--pairs FILE", "--pairs <(cat FILE)"]
+WAYS_BY_STDIN = [
+    f"--pairs {name} < {source}" for name in ["-", "/dev/stdin"] for source in ["FILE", "<(cat FILE)"]
+]
 
 # Beside the tree, with a name that begins like the tree's. All of it would change if it were inside.
 NEIGHBOR = ["tree2", "tree2/folder", "tree2/folder/file", "tree2/folder/link"]
@@ -107,7 +114,7 @@ def declare(top, paths, pairs, noise):
 
     lines = [f"{any_way_to(source)}\t{any_way_to(generated)}\n" for source, generated in pairs]
     noise.shuffle(lines)
-    return "".join(lines)
+    return [os.fsencode(line) for line in lines]
 
 
 def set_times(top, paths, noise, is_twin):
@@ -127,14 +134,20 @@ def set_times(top, paths, noise, is_twin):
         os.utime(f"{top}/{path}", ns=(near_cutoff(), modified), follow_symlinks=False)
 
 
-def normalize(top, declared):
-    ended = subprocess.run(
-        [os.environ["PROGRAM"], top, "--cutoff", str(CUTOFF), "--pairs", "-"],
-        input=declared,
-        capture_output=True,
-        encoding="utf-8",
-        errors="surrogateescape",
-    )
+def hand_over(lines, way, name):
+    """Returns words for bash that give the tool these pairs, and keeps them in the file `name`."""
+    with open(name, "wb") as file:
+        file.writelines(lines)
+    if way != "--pair":
+        return way.replace("FILE", name)
+    pairs = [os.fsdecode(line).rstrip("\n").split("\t") for line in lines]
+    return " ".join(shlex.join(["--pair", *pair]) for pair in pairs)
+
+
+def normalize(top, declared, noise):
+    command = shlex.join([os.environ["PROGRAM"], top, "--cutoff", str(CUTOFF)])
+    command += " " + hand_over(declared, noise.choice(WAYS + WAYS_BY_STDIN), "list")
+    ended = subprocess.run(["bash", "-c", command], capture_output=True, encoding="utf-8")
     assert ended.returncode == 0, ended.stderr
     inventory, changes = ended.stdout.replace("\\xff", NOT_UTF8).split("\nChanges\n")
     return inventory.splitlines(), changes.splitlines()
@@ -279,9 +292,9 @@ def check(place, shape, noise, is_twin):
     old_outside = details_outside(place, outside)
     old = {path: os.lstat(f"{top}/{path}") for path in paths}
 
-    inventory, listed = normalize(top, declared)
+    inventory, listed = normalize(top, declared, noise)
     new = {path: os.lstat(f"{top}/{path}") for path in paths}
-    assert normalize(top, declared) == (inventory, []), "a second run did something"
+    assert normalize(top, declared, noise) == (inventory, []), "a second run did something"
     for name, details in details_outside(place, outside).items():
         assert details == old_outside[name], f"{name} is outside, and was altered"
     assert names_outside(place) == outside
