@@ -1,15 +1,13 @@
 // normalize-tree TREE [--cutoff TIME] [--pair SOURCE GENERATED]... [--pairs FILE] [--dry-run]
 import cli
 import error
-import file_details
 import io
 import settings
-import unix { Metadata }
 import ./apply
 import ./cutoff { Cutoff }
 import ./links
 import ./locate { Site }
-import ./pairs { Declared }
+import ./pairs { Declarations, Declared }
 import ./plan
 import ./report
 import ./scan
@@ -41,18 +39,6 @@ fn cutoff_from_environment() -> Cutoff {
     else fail error.other("give --cutoff, or set SOURCE_DATE_EPOCH")
 
   cutoff.parse(text) else fail error.other("SOURCE_DATE_EPOCH has to be whole seconds since 1970")
-}
-
-fn declared_pairs(options: Options) -> List<Declared> {
-  file = options.pairs else return options.pair
-  options.pair + pairs.read_all(io.reader_or_stdin(file.path()))
-}
-
-// Looks at the list of pairs without reading it, if it's a file.
-fn look_at_list(options: Options) -> Metadata? {
-  list = try options.pairs
-  if list.path() is some(path) { return file_details.metadata(path, follow: true) }
-  file_details.metadata_of(try io.open_stdin())
 }
 
 // It only fails before it has altered anything. From then on, it returns an exit code.
@@ -88,17 +74,17 @@ fn run(options: Options) -> u8 {
   ]
 
   latest = (options.cutoff else cutoff_from_environment()).time()
-  unread_list = look_at_list(options)
-  declared = declared_pairs(options)
+  var declarations = Declarations { pairs: options.pair }
+  if options.pairs is some(list) { declarations.read_list(list) }
 
   top = io.Folder.open_to_edit(options.tree.path())
   _lock = top.lock(shared: options.dry_run)  // Runs on the same tree take turns.
   var tree = scan.read_tree(top)
-  if unread_list is some(list) { tree.discount_reading(list) }
+  if declarations.unread is some(list) { tree.discount_reading(list) }
   site = Site.of(options.tree.path())
 
   var warnings = List<Text>()
-  found_pairs = pairs.find(site, tree, declared, edit warnings)
+  found_pairs = pairs.find(site, tree, declarations.pairs, edit warnings)
   new_targets = links.new_targets(site, tree, edit warnings)
   planned = plan.make(tree, latest, found_pairs, new_targets)
   for warning in warnings { io.print_error("normalize-tree: warning: {warning}") }

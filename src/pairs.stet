@@ -1,6 +1,9 @@
 // Reads the declared pairs, and finds their files in the tree.
+import cli
+import file_details
 import io
 import system
+import unix { Metadata }
 import ./clamp { Pair }
 import ./locate { Site }
 import ./report
@@ -21,8 +24,28 @@ pub BadPair is Shown {
   }
 }
 
+pub data Declarations {
+  pairs: List<Declared>,
+  unread: Metadata? = none,  // the list's file, as it was before it was read
+}
+
+pub fn Declarations.read_list(edit self, list: cli.FileOrDash) {
+  input = if list.path() is some(path) {
+    @unread = file_details.metadata(path, follow: true)
+    io.reader(path)
+  } else if take io.open_stdin() is some(file) {
+    // That has used up standard input, so only the file has the list now.
+    @unread = file_details.metadata_of(file)
+    file.into_reader()
+  } else {
+    io.stdin()
+  }
+
+  @pairs.append(read_all(input))
+}
+
 // Reads a pair from each line, apart from empty lines and those that begin with #.
-pub fn read_all(take input: io.Reader) -> List<Declared> {
+fn read_all(take input: io.Reader) -> List<Declared> {
   var declared = List<Declared>(), line_number = 0
   input.each_line(line => {
     line_number += 1
