@@ -299,6 +299,16 @@ test "pairs come from options and from a list, and may be named through links" w
   })
 }
 
+test "every list of pairs counts, and not just the last" with scenarios {
+  with_tree(() => {
+    built_in_order(["a.y", "a.c", "a.o"])
+    file("yacc", "a.y\ta.c\n")
+    file("cc", "a.c\ta.o\n")
+    _ = changes_by("/t --pairs /yacc --pairs /cc")
+    expect ["a.y", "a.c", "a.o"].map(seconds_before_cutoff) == [2, 1, 0]
+  })
+}
+
 test "a stale cache stays stale, with a warning" with scenarios {
   with_tree(() => {
     built_in_order(["cache", "source"])
