@@ -146,7 +146,10 @@ def hand_over(lines, way, name):
 
 def normalize(top, declared, noise):
     command = shlex.join([os.environ["PROGRAM"], top, "--cutoff", str(CUTOFF)])
-    command += " " + hand_over(declared, noise.choice(WAYS + WAYS_BY_STDIN), "list")
+    # The pairs are dealt out among several ways, and any but standard input can be used again.
+    ways = noise.sample(WAYS * 2 + [noise.choice(WAYS_BY_STDIN)], noise.randint(1, 5))
+    for number, way in enumerate(ways):
+        command += " " + hand_over(declared[number :: len(ways)], way, f"list{number}")
     ended = subprocess.run(["bash", "-c", command], capture_output=True, encoding="utf-8")
     assert ended.returncode == 0, ended.stderr
     inventory, changes = ended.stdout.replace("\\xff", NOT_UTF8).split("\nChanges\n")
