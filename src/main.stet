@@ -1,4 +1,4 @@
-// normalize-tree TREE [--cutoff TIME] [--pair SOURCE GENERATED]... [--pairs FILE] [--dry-run]
+// normalize-tree TREE [--cutoff TIME] [--pair SOURCE GENERATED]... [--pairs FILE]... [--dry-run]
 import cli
 import error
 import io
@@ -15,10 +15,10 @@ import ./scan
 // Gives a release folder standard file details, and prints its inventory and what was altered.
 data Options {
   tree: cli.File,
-  cutoff: Cutoff?,         // the latest time to allow, if it isn't $SOURCE_DATE_EPOCH
-  pair: List<Declared>,    // keep these two in order, given by their paths in the tree
-  pairs: cli.FileOrDash?,  // read more pairs, one on each line, with a tab between the paths
-  dry_run: Bool,           // print what a run would, and alter nothing
+  cutoff: Cutoff?,              // the latest time to allow, if it isn't $SOURCE_DATE_EPOCH
+  pair: List<Declared>,         // keep these two in order, given by their paths in the tree
+  pairs: List<cli.FileOrDash>,  // read more pairs, one on each line, with a tab between the paths
+  dry_run: Bool,                // print what a run would, and alter nothing
 }
 
 Options is cli.Cli {
@@ -75,12 +75,12 @@ fn run(options: Options) -> u8 {
 
   latest = (options.cutoff else cutoff_from_environment()).time()
   var declarations = Declarations { pairs: options.pair }
-  if options.pairs is some(list) { declarations.read_list(list) }
+  for list in options.pairs { declarations.read_list(list) }
 
   top = io.Folder.open_to_edit(options.tree.path())
   _lock = top.lock(shared: options.dry_run)  // Runs on the same tree take turns.
   var tree = scan.read_tree(top)
-  if declarations.unread is some(list) { tree.discount_reading(list) }
+  tree.discount_reading(declarations.unread)
   site = Site.of(options.tree.path())
 
   var warnings = List<Text>()

@@ -26,16 +26,16 @@ pub BadPair is Shown {
 
 pub data Declarations {
   pairs: List<Declared>,
-  unread: Metadata? = none,  // the list's file, as it was before it was read
+  unread: List<Metadata> = [],  // each list's file, as it was before it was read
 }
 
 pub fn Declarations.read_list(edit self, list: cli.FileOrDash) {
   input = if list.path() is some(path) {
-    @unread = file_details.metadata(path, follow: true)
+    if file_details.metadata(path, follow: true) is some(file) { @unread.push(file) }
     io.reader(path)
   } else if take io.open_stdin() is some(file) {
     // That has used up standard input, so only the file has the list now.
-    @unread = file_details.metadata_of(file)
+    @unread.push(file_details.metadata_of(file))
     file.into_reader()
   } else {
     io.stdin()

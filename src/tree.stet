@@ -101,11 +101,14 @@ spec fn is_named_by(node: Node, entries: [Entry]) -> Bool {
     }
 }
 
-// Takes back the access time of a file that this run read before its scan, if that's in the tree.
-pub fn Tree.discount_reading(edit self, unread: Metadata) {
+// Takes back the access times of what this run read before its scan, if that's in the tree.
+pub fn Tree.discount_reading(edit self, unread: [Metadata]) {
+  looks_at = unread.group_by(look => Identity.of(look))
   for edit node in @nodes {
-    if node.identity == Identity.of(unread) and times.of(unread.accessed) < node.accessed {
-      node.accessed = times.of(unread.accessed)
+    looks = looks_at.get(node.identity) else continue
+    accessed = times.of(looks[0].accessed)
+    if accessed < node.accessed {
+      node.accessed = accessed
       node.was_read = true
     }
   }
