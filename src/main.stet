@@ -7,6 +7,7 @@ import ./apply
 import ./cutoff { Cutoff }
 import ./links
 import ./locate { Site }
+import ./output
 import ./pairs { Declarations, Declared }
 import ./plan
 import ./report
@@ -81,6 +82,7 @@ fn run(options: Options) -> u8 {
   _lock = top.lock(shared: options.dry_run)  // Runs on the same tree take turns.
   var tree = scan.read_tree(top)
   tree.discount_reading(declarations.unread)
+  output.confirm_outside(tree)
   site = Site.of(options.tree.path())
 
   var warnings = List<Text>()

@@ -1,0 +1,31 @@
+// Keeps what a run prints out of its tree. Printing there would give a file a late time after it
+// had been clamped, and a size that the inventory doesn't show.
+import file_details
+import io
+import system
+import ./report
+import ./tree { Identity, Tree }
+
+pub data OutputInTree { path: Text }
+
+pub OutputInTree is Shown {
+  fn text(self) -> LogLine {
+    system.unquoted_line("{report.path_text(@path)}: the run's own output can't go into the tree")
+  }
+}
+
+pub fn confirm_outside(tree: Tree) {
+  streams = [identity_at("/proc/self/fd/1"), identity_at("/proc/self/fd/2")]
+  if tree.nodes.first_where(node => streams.has(node.identity)) is some(node) {
+    fail OutputInTree { path: node.path() }
+  }
+}
+
+// It's none if the stream is closed, or this user has no /proc.
+fn identity_at(stream: Path) -> Identity? {
+  found = file_details.metadata(stream, follow: true) catch io.Error { reason: :denied, .. } {
+    none
+  }
+
+  Identity.of(try found)
+}
