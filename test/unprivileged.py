@@ -165,6 +165,16 @@ def another_users_folder_stops_the_run_and_loses_nothing():
     assert details("foreign/theirs/a") == details(stored) == own(0o600, LATE)
 
 
+def a_stop_at_another_users_folder_leaves_hard_links_as_one_file():
+    stored = share("parted/a", 0o600)
+    os.mkdir("parted/theirs")
+    os.link(stored, "parted/theirs/b")
+    os.chmod("parted/theirs", 0o755)
+    os.chown("parted/theirs", OTHER_USER, OTHER_USER)
+    assert run("parted").returncode == 1
+    assert os.path.samefile("parted/a", "parted/theirs/b")
+
+
 make_file("probe/unreadable", 0)
 if start("cat", "probe/unreadable").returncode == 0:
     with open(os.environ["SKIP_FILE"], "w") as skip:
@@ -181,3 +191,4 @@ if IS_ROOT:
     another_users_file_that_needs_nothing_is_no_obstacle()
     another_users_source_stops_the_run_with_its_pair_in_order()
     another_users_folder_stops_the_run_and_loses_nothing()
+    a_stop_at_another_users_folder_leaves_hard_links_as_one_file()
