@@ -175,6 +175,38 @@ def a_stop_at_another_users_folder_leaves_hard_links_as_one_file():
     assert os.path.samefile("parted/a", "parted/theirs/b")
 
 
+def whatever_stops_a_run_the_next_ends_as_if_nothing_had():
+    def build(tree):
+        stored = share(f"{tree}/a/shared", 0o600)
+        make_file(f"{tree}/a/own", 0o600)
+        os.mkfifo(f"{stored}.pipe")
+        for folder in ["b", "c"]:
+            os.mkdir(f"{tree}/{folder}")
+            os.link(stored, f"{tree}/{folder}/shared")
+            os.link(f"{stored}.pipe", f"{tree}/{folder}/pipe")
+            os.link(f"{tree}/a/own", f"{tree}/{folder}/own")
+            os.symlink("./own", f"{tree}/{folder}/link")
+        for folder in [".", "a", "b", "c"]:
+            os.chmod(f"{tree}/{folder}", 0o755)
+            os.utime(f"{tree}/{folder}", (EARLY, EARLY))
+
+    def inventory(tree):
+        ended = run(tree, *pair)
+        assert ended.returncode == 0, ended
+        return ended.stdout.split("\nChanges\n")[0].splitlines()[1:]
+
+    pair = ["--pair", "a/shared", "a/own"]
+    build("unhindered")
+    expected = inventory("unhindered")
+    for number, line in enumerate(expected):
+        tree, path = f"hindered{number}", line.split("\t")[4]
+        build(tree)
+        os.lchown(f"{tree}/{path}", OTHER_USER, -1)
+        assert run(tree, *pair).returncode == (0 if line.startswith(("link", "pipe")) else 1), path
+        os.lchown(f"{tree}/{path}", os.getuid(), -1)
+        assert inventory(tree) == expected, path
+
+
 make_file("probe/unreadable", 0)
 if start("cat", "probe/unreadable").returncode == 0:
     with open(os.environ["SKIP_FILE"], "w") as skip:
@@ -191,4 +223,5 @@ if IS_ROOT:
     another_users_file_that_needs_nothing_is_no_obstacle()
     another_users_source_stops_the_run_with_its_pair_in_order()
     another_users_folder_stops_the_run_and_loses_nothing()
+    whatever_stops_a_run_the_next_ends_as_if_nothing_had()
     a_stop_at_another_users_folder_leaves_hard_links_as_one_file()
