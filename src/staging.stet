@@ -31,6 +31,14 @@ pub fn Staging.sync(self) { @folder.sync_tree() }
 
 // Returns the identity of the file that now has the node's paths.
 pub fn Staging.put_in_place(self, top: io.Folder, number: Size, node: Node) -> Identity {
+  // Stopping between two of its names would make two files of one. So first find out whether this
+  // user may alter each folder, by giving it the times that it has.
+  if node.paths.size > 1 {
+    for folder in Set.of(node.paths.map(path => "{parent_of(path)}")) {
+      keeping_times(top, folder, () => {})
+    }
+  }
+
   identity = Identity.of(alter.look(@folder, staged_name(number, 0)))
   for at, path in node.paths {
     // What someone wrote since the scan may not be in the copy.
