@@ -30,3 +30,14 @@ with open("list") as file:
     command = [os.environ["PROGRAM"], "late", "--cutoff", "100", "--pairs", "-"]
     subprocess.run(command, stdin=file, capture_output=True, check=True)
 assert [os.stat(f"late/{name}").st_mtime for name in ["source", "cache"]] == [99, 100]
+
+# Opening the list also reads each link on the way to it.
+subprocess.run(
+    "mkdir -m 755 linked; ln -s ../empty linked/pairs; touch empty; touch -h -d @5 linked linked/*",
+    shell=True,
+    check=True,
+)
+command = [os.environ["PROGRAM"], "linked", "--cutoff", "100", "--pairs", "linked/pairs"]
+ended = subprocess.run(command, capture_output=True, text=True)
+assert ended.returncode == 0 and ended.stdout.endswith("\nChanges\n"), ended
+assert os.lstat("linked/pairs").st_atime == 5
