@@ -1,8 +1,10 @@
 #!/usr/bin/env python3
-# The list of pairs may be a file in the tree. Reading it mustn't leave its access time any later.
+# Tests what only a real disk shows of reading a list of pairs: redirection, and access times.
+import itertools
 import os
 import subprocess
 
+# The list may be a file in the tree. Reading it mustn't leave its access time any later.
 for tree, operand in [("named", "named/pairs"), ("redirected", "-")]:
     os.mkdir(tree)
     for name, text in [("a", ""), ("b", ""), ("pairs", "a\tb\n")]:
@@ -41,3 +43,21 @@ command = [os.environ["PROGRAM"], "linked", "--cutoff", "100", "--pairs", "linke
 ended = subprocess.run(command, capture_output=True, text=True)
 assert ended.returncode == 0 and ended.stdout.endswith("\nChanges\n"), ended
 assert os.lstat("linked/pairs").st_atime == 5
+
+# By any one or two routes to a list, a tree that needs nothing keeps every time that it has.
+TIDY = """
+    umask 022; mkdir -p tree/v2; touch outside tree/v2/pairs; ln tree/v2/pairs tree/hard
+    ln -s v2 tree/current; ln -s current tree/latest; ln -s v2/pairs tree/soft
+    ln -s ../outside tree/out; ln -s tree/soft in; ln -s tree alias
+    touch -h -d @5 tree tree/* tree/v2/*
+"""
+ENTRIES = [".", "v2", "v2/pairs", "hard", "current", "latest", "soft", "out"]
+ROUTES = ["outside", "in", "$PWD/alias/soft", "tree/current/../out", "tree/latest/pairs", "tree/hard"]
+for number, routes in enumerate(itertools.product(ROUTES, repeat=2)):
+    os.mkdir(str(number))
+    lists = " ".join(f'--pairs "{route}"' for route in routes)
+    script = f'{TIDY} "$PROGRAM" tree --cutoff 100 {lists}'
+    ended = subprocess.run(script, shell=True, cwd=str(number), capture_output=True, text=True)
+    assert ended.returncode == 0 and ended.stdout.endswith("\nChanges\n"), (routes, ended.stdout)
+    for entry in ENTRIES:
+        assert os.lstat(f"{number}/tree/{entry}").st_atime == 5, (routes, entry)
