@@ -3,7 +3,7 @@
 import file_details { LastLink }
 import io
 import system
-import unix { FileInfo }
+import unix { FileInfo, Metadata }
 import ./resolve { Found }
 import ./tree { Identity, Tree }
 
@@ -49,7 +49,7 @@ fn Site.path_in_tree(self, real: Str) -> Text? {
 }
 
 fn Site.look(self, tree: Tree, real: Str) -> Found {
-  path = @path_in_tree(real) else return look_outside(real)
+  path = @path_in_tree(real) else return look_on_disk(real, _ => {})
   index = tree.by_path.get(path) else return :nothing
   node = tree.nodes[index]
   match node.kind {
@@ -65,7 +65,28 @@ fn Site.can_search(self, real: Str) -> Bool {
     or FileInfo.check_access(system.any_path("{real}/"), :execute) is not :failed(:denied)
 }
 
-fn look_outside(real: Str) -> Found {
+// Returns each link that opening `path` would read, as it was before this read it.
+pub fn links_on_the_way(path: Str) -> List<Metadata> {
+  // A path can still be opened from a working folder whose own path can't be had.
+  start = io.real_path(if path.starts_with("/") { "/" } else { "." }) catch io.Error {
+    reason: :missing | :denied | :invalid,
+    ..,
+  } {
+    return []
+  }
+
+  var links = List<Metadata>()
+  _ = resolve.resolve(
+    start.trim_suffix("/"),
+    path,
+    :follow,
+    real => look_on_disk(real, link => links.push(link)),
+    _ => true,
+  )
+  links
+}
+
+fn look_on_disk(real: Str, before_reading: fn(Metadata)) -> Found {
   // Links in /proc, such as /proc/self/cwd, lead somewhere else for each process that follows them.
   if real == "/proc" { return :nothing }
 
@@ -81,7 +102,10 @@ fn look_outside(real: Str) -> Found {
   metadata = found else return :nothing
   match metadata.kind {
     :folder => :folder
-    :link => :link(system.decode_file_name(file_details.link_target(path)))
+    :link => {
+      before_reading(metadata)
+      :link(system.decode_file_name(file_details.link_target(path)))
+    }
     else => :file
   }
 }

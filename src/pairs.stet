@@ -26,11 +26,12 @@ pub BadPair is Shown {
 
 pub data Declarations {
   pairs: List<Declared>,
-  unread: List<Metadata> = [],  // each list's file, as it was before it was read
+  unread: List<Metadata> = [],  // the lists and the links to them, as they were before
 }
 
 pub fn Declarations.read_list(edit self, list: cli.FileOrDash) {
   input = if list.path() is some(path) {
+    @unread.append(locate.links_on_the_way(list.text()))
     if file_details.metadata(path, follow: true) is some(file) { @unread.push(file) }
     io.reader(path)
   } else if take io.open_stdin() is some(file) {
