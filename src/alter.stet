@@ -25,6 +25,7 @@ pub NotAltered is Shown {
 
 pub fn set_mode(edit place: Bookmark, node: Node, mode: Mode) {
   claim before file_details.set_metadata(_, name) { is_confirmed(node, name) }
+  claim never uses files except [files.read, file_details.set_metadata]
 
   // Usually the first name sets them all, but an overlay file system may part them as it writes.
   for path in node.paths {
@@ -39,6 +40,7 @@ pub fn set_mode(edit place: Bookmark, node: Node, mode: Mode) {
 
 pub fn set_times(edit place: Bookmark, node: Node, modified: Time, accessed: Time) {
   claim before file_details.set_metadata(_, name) { is_confirmed(node, name) }
+  claim never uses files except [files.read, file_details.set_metadata]
 
   for path in node.paths {
     name = place.go_to(path)

@@ -25,6 +25,11 @@ pub fn carry_out(top: io.Folder, edit tree: Tree, plan: Plan, edit progress: Pro
   // A run that finishes has done all of the plan.
   claim if succeeds and old progress.done == Plan {} { progress.done == plan }
 
+  // It has also synced, after its last step.
+  claim if succeeds {
+    after Run.take_steps(_, _, _, _, _) returned _ { sync returned _ }
+  }
+
   // Its copies are all in place before any file's mode or time is set.
   claim before Run.take_steps(_, _, steps, _, _) {
     steps == plan.folder_modes
@@ -56,6 +61,10 @@ pub fn carry_out(top: io.Folder, edit tree: Tree, plan: Plan, edit progress: Pro
 }
 
 fn sync(top: io.Folder, tree: Tree) {
+  claim if succeeds {
+    FileControl.sync_filesystem returned :done or io.Folder.sync_all returned _
+  }
+
   match FileControl.sync_filesystem(top.handle) {
     :done => {}
     :failed(:invalid) => {

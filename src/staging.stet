@@ -27,7 +27,11 @@ pub fn Staging.add(self, top: io.Folder, number: Size, node: Node, target: Str) 
   }
 }
 
-pub fn Staging.sync(self) { @folder.sync_tree() }
+pub fn Staging.sync(self) {
+  claim if succeeds { io.Folder.sync_tree(_, "") returned _ }
+
+  @folder.sync_tree()
+}
 
 // Returns the identity of the file that now has the node's paths.
 pub fn Staging.put_in_place(self, top: io.Folder, number: Size, node: Node) -> Identity {
@@ -59,6 +63,7 @@ pub fn Staging.put_in_place(self, top: io.Folder, number: Size, node: Node) -> I
 // Removes the staging folder, if there is one. It fails if that holds anyone else's files.
 pub fn remove(top: io.Folder) {
   claim before io.Folder.remove(_, name, _) { name == staging_name or is_staged_name(name) }
+  claim never uses files except [files.read, io.Folder.remove, file_details.set_metadata]
 
   if not top.exists(staging_name) { return }
   folder = top.subfolder(staging_name)
