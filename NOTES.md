@@ -1,36 +1,47 @@
 # Notes
 
 ## Open questions
-- **What does a tied pair keep?** Whether a source and its cache were written in the same clock tick is luck, so keeping the tie would make two builds differ. A tie that has to move ends with the source earlier. A tie that needn't move stays.
-- **What if a generated file is older than its source?** It stays older, with a warning, so that a stale cache never looks fresh. So rule 6 fails for two builds that wrote a pair in opposite orders, as `cp -r` may. The alternative is always to put the source first.
-- **Which times count?** Both that Linux lets a program set: modified and accessed. So reading a normalized tree gives the next run access times to pull back. The change time (ctime) and the birth time can't be set.
-- **Does reading count as altering?** Linux moves an access time on a read, and Stet can't open a file without that. So the old time is put back on a shared file after it's copied, which is the one write to a file that has names outside. Rules 1, 4 and 7 don't hold for the access times that README.md lists under Limits.
-- **Is an absolute link such as /usr/lib/libx.so internal, if the tree has usr/lib/libx.so?** No. A link is internal if it leads into the tree here and now.
-- **Should a link to a missing name in the tree be rewritten?** It isn't, since it reaches no entry. So `/build/1/tree/gone` keeps the build's path, with a warning, and two builds differ. The alternative is to respell as much of it as exists.
-- **What about a link to a link outside that leads back in?** It stays, with no warning. If /work is a link to the tree, a link to /work/x is rewritten, but one to /work isn't. The alternative is to follow links outside to the first entry inside.
-- **Should the next run rejoin hard links that a kill parted?** It doesn't, and its inventory then differs from a twin's. That would take a journal in the staging folder, which could also keep folders' times.
-- **Should set-user-ID programs and private files keep their modes?** They don't: 4755 becomes 755 and 600 becomes 644, and both are listed.
+- **Is a backslash that begins no escape a literal one?** No, the line is refused as malformed, since the inventory never writes one and it may be a typo. Write `\\`. So is `\x2f`, since no name holds a slash. The alternative reads "nothing else is special" as covering these.
+- **Has a pair line found a pair, if all that it finds are two names of one file?** No, so it's refused, as `pair *.py *.py` should be. The alternative is to accept it and ignore them, as `--pair` does.
 
 ## Rules that must always hold
 1. No time ends up later than the cutoff, or later than it was.
-2. Declared pairs stay in order.
+2. Declared pairs stay in order, whether they're named singly or by a rule.
 3. Every rewritten link reaches the same entry as before.
-4. Nothing outside the tree is altered. A file with hard links outside it gets its own copy first.
+4. Nothing outside the tree is altered, whatever the rules say. A file with hard links outside it gets its own copy first.
 5. No file loses its name or its contents, even if the run is killed or the disk fills.
 6. Two builds that differ only in late times, umask and link spellings get the same inventory.
-7. Everything that was altered is listed, and a second run alters nothing.
+7. Everything that was altered is listed, and a second run with the same rules alters nothing.
+8. Every path ends with exactly its ruled mode, or else the standard one. At no moment, even in a killed run, does it have a permission or special bit that it neither had nor is to have, apart from write permission that's lent to a folder's owner.
+9. A copy only gets a set-user-ID or set-group-ID bit if it has the original's owner and group.
+
+The owner has accepted these exceptions. Rules 1, 4 and 7 don't hold for the access times that README.md lists under Limits. Rule 6 doesn't hold for hard links that a kill parted, which the next run doesn't rejoin, or for the stale pairs and the links that stay, below.
 
 ## Other rules
-- Owners, groups and extended attributes aren't normalized. A copy keeps the owner and group where this user may set them, and a regular file's attributes. Long runs of zeros in it become holes. A copied pipe takes any default ACL of the tree's top. A copy never has a set-user-ID or set-group-ID bit, even if the run stops before its mode is set and listed.
+- The times that count are the two that Linux lets a program set: modified and accessed. So reading a normalized tree gives the next run access times to pull back.
+- A shared file's access time is put back after it's copied. That's the one write to a file that has names outside.
+- A tied pair that has to move ends with the source earlier. A tie that needn't move stays.
+- A generated file that's older than its source stays older, with a warning. So two builds that wrote a pair in opposite orders differ.
+- Without a rule, set-user-ID programs and private files get the standard mode: 4755 becomes 755 and 600 becomes 644, and both are listed.
+- A link is internal if it leads into the tree here and now. So /usr/lib/libx.so isn't, even if the tree has usr/lib/libx.so.
+- A link to a missing name in the tree stays, with a warning, even if it spells the build's own path.
+- A link to a link outside that leads back in stays, with no warning. If /work is a link to the tree, a link to /work/x is rewritten, but one to /work isn't.
+- Owners, groups and extended attributes aren't normalized. A copy keeps the owner and group where this user may set them, and a regular file's attributes. Long runs of zeros in it become holes. A copied pipe takes any default ACL of the tree's top. Until its mode is set, a copy has only those special bits that the original had and its rule keeps, so a run that stops may have dropped the others without listing that.
 - Pipes and sockets get mode 644. A device keeps its mode.
 - A link to a link still names that link. Links on the way to it, or before a final slash, are resolved away.
 - An external link stays as it's written, and so does one that leads through /proc or a folder outside that this user can't search.
 - A link stays with a warning if it gets stuck inside the tree, if its new spelling would pass 4,095 bytes, or if the system says that it names some other file than its spelling suggests. One that's stuck at Linux's limit of 40 links may work once those are rewritten, and the next run then rewrites it too.
 - A symbolic link that has several hard links becomes a separate link at each name.
-- A symbolic link that has a hard link outside is always copied, since the scan reads it. So is a shared list of pairs in the tree, if reading it moved its access time.
+- A symbolic link that has a hard link outside is always copied, since the scan reads it. So is a shared list of pairs or rules in the tree, if reading it moved its access time.
 - A pair's path is followed through links, and may name a folder. Only modification times are kept in order. Two names of one file are no pair, and are ignored.
 - A pair can take a time from before the cutoff further back, even before 1970.
 - The cutoff is a whole second from 1970 to 9999.
 - A run is refused if a pair names something that isn't in the tree, the pairs form a circle, a folder can't be read, something is mounted in the tree, its standard output or error is a file in the tree, or a socket or device that has to be altered has a hard link outside.
 - A run stops partway at a file that this user may not alter, or a shared one that it can't read. It also stops at an attribute that it can't copy, such as a program's capabilities without privileges, or one whose name isn't UTF-8.
 - The name .normalize-tree-staging at the top is reserved for copies that aren't in place yet. The next run removes what a killed one left there, and stops if it holds anything else.
+- A pattern's `**` is two plain stars unless it's a whole name. A pattern isn't tidied, so `./bin`, `/bin` and `bin/` match nothing. A star never takes part of a character.
+- A pair line's wildcards may come in another order in GENERATED. Its paths aren't followed through links, though a single pair's are.
+- Of several bad lines, the first malformed one is reported, or else the first that finds nothing.
+- A list that names standard input's own pipe or file, as /dev/stdin does, counts as reading standard input.
+- Write permission is only lent to the folders that get a new link or copy, and to the top. It's taken back once those are in place. A run that stops before then leaves it lent, and lists the mode that the folder now has, if that isn't the one it had.
+- A run stops if the system won't keep a ruled mode, as when a user without privileges asks for set-group-ID on a file of a group that they aren't in.
