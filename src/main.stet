@@ -3,12 +3,13 @@ import cli
 import error
 import io
 import settings
+import unix { Metadata }
 import ./apply
 import ./cutoff { Cutoff }
 import ./links
 import ./locate { Site }
 import ./output
-import ./pairs { Declarations, Declared }
+import ./pairs { Declared }
 import ./plan
 import ./report
 import ./scan
@@ -75,18 +76,18 @@ fn run(options: Options) -> u8 {
   ]
 
   latest = (options.cutoff else cutoff_from_environment()).time()
-  var declarations = Declarations { pairs: options.pair }
-  for list in options.pairs { declarations.read_list(list) }
+  var declared = copy options.pair, unread = List<Metadata>()
+  for list in options.pairs { declared.append(pairs.read_list(list, edit unread)) }
 
   top = io.Folder.open_to_edit(options.tree.path())
   _lock = top.lock(shared: options.dry_run)  // Runs on the same tree take turns.
   var tree = scan.read_tree(top)
-  tree.discount_reading(declarations.unread)
+  tree.discount_reading(unread)
   output.confirm_outside(tree)
   site = Site.of(options.tree.path())
 
   var warnings = List<Text>()
-  found_pairs = pairs.find(site, tree, declarations.pairs, edit warnings)
+  found_pairs = pairs.find(site, tree, declared, edit warnings)
   new_targets = links.new_targets(site, tree, edit warnings)
   planned = plan.make(tree, latest, found_pairs, new_targets)
   for warning in warnings { io.print_error("normalize-tree: warning: {warning}") }

@@ -1,10 +1,9 @@
 // Reads the declared pairs, and finds their files in the tree.
 import cli
-import file_details
-import io
 import system
 import unix { Metadata }
 import ./clamp { Pair }
+import ./lists
 import ./locate { Site }
 import ./report
 import ./tree { Tree }
@@ -24,34 +23,10 @@ pub BadPair is Shown {
   }
 }
 
-pub data Declarations {
-  pairs: List<Declared>,
-  unread: List<Metadata> = [],  // the lists and the links to them, as they were before
-}
-
-pub fn Declarations.read_list(edit self, list: cli.FileOrDash) {
-  input = if list.path() is some(path) {
-    @unread.append(locate.links_on_the_way(list.text()))
-    if file_details.metadata(path, follow: true) is some(file) { @unread.push(file) }
-    io.reader(path)
-  } else if take io.open_stdin() is some(file) {
-    // That has used up standard input, so only the file has the list now.
-    @unread.push(file_details.metadata_of(file))
-    file.into_reader()
-  } else {
-    io.stdin()
-  }
-
-  @pairs.append(read_all(input))
-}
-
-// Reads a pair from each line, apart from empty lines and those that begin with #.
-fn read_all(take input: io.Reader) -> List<Declared> {
-  var declared = List<Declared>(), line_number = 0
-  input.each_line(line => {
-    line_number += 1
-    if line.is_empty() or line.starts_with("#") { return }
-    [source, generated] = line.split('\t').list() else fail BadPair.malformed(line_number)
+pub fn read_list(list: cli.FileOrDash, edit unread: List<Metadata>) -> List<Declared> {
+  var declared = List<Declared>()
+  lists.each_line(list, edit unread, (line_number, fields) => {
+    [source, generated] = fields else fail BadPair.malformed(line_number)
     declared.push((system.decode_file_name(source), system.decode_file_name(generated)))
   })
 
