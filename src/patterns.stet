@@ -1,0 +1,98 @@
+// Patterns for whole paths. `*` is any run of characters within one name, and `**`, as a whole
+// name, is any number of names.
+import system
+
+// A `**` stands between each two runs of names.
+pub type Pattern { runs: List<List<Name>> } where runs.size > 0
+
+// A `*` stands between each two pieces.
+type Name { pieces: List<Text> } where pieces.size > 0
+
+// Returns none if a backslash doesn't begin an escape that the inventory could have in a name.
+pub fn parse(text: [u8]) -> Pattern? {
+  var runs = List<List<Name>>(), run = List<Name>()
+  if text != "." {
+    for name in text.split('/') {
+      if name == "**" {
+        runs.push(replace(edit run, []))
+      } else {
+        var pieces = List<Text>()
+        for piece in name.split('*') { pieces.push(try unescaped(piece)) }
+        run.push(Name { pieces })
+      }
+    }
+  }
+
+  runs.push(run)
+  Pattern { runs }
+}
+
+fn unescaped(piece: [u8]) -> Text? {
+  var bytes = List<u8>(), rest = piece
+  while rest.first() is some(byte) {
+    if byte != '\\' {
+      bytes.push(byte)
+      rest = rest[1..]
+    } else if rest.starts_with(`\\`) {
+      bytes.push(byte)
+      rest = rest[2..]
+    } else {
+      digits = try (try rest.strip_prefix(`\x`)).slice(0, 2)
+      bytes.push(u8(try digits.parse_digits(16)))
+      rest = rest[4..]
+    }
+  }
+
+  if bytes.has('/') { none } else { system.decode_file_name(bytes) }
+}
+
+// Splits a path in the tree, for matching. The top has no names.
+pub fn names_of(path: Str) -> List<Str> {
+  if path.is_empty() { [] } else { path.split('/').list() }
+}
+
+// The first run has to begin the path and the last has to end it. Each of the others is taken as
+// early as it fits, which leaves the most room for the rest, so there's no need to go back.
+pub fn Pattern.matches(self, names: [Str]) -> Bool {
+  first = @runs[0]
+  if @runs.size == 1 { return fits(first, names) }
+
+  last = @runs[@runs.size - 1]
+  var start = first.size
+  end = names.size - last.size
+  if start > end or not fits(last, names[end..]) or not fits(first, names[..start]) { return false }
+
+  for run in @runs[1..@runs.size - 1] {
+    while start + run.size <= end and not fits(run, names[start..start + run.size]) { start += 1 }
+    start += run.size
+  }
+
+  start <= end
+}
+
+fn fits(run: [Name], names: [Str]) -> Bool {
+  if run.size != names.size { return false }
+  for at, name in run {
+    if not name.matches(names[at]) { return false }
+  }
+
+  true
+}
+
+// This places its pieces as a Pattern does its runs.
+fn Name.matches(self, name: Str) -> Bool {
+  if @pieces.size == 1 { return name == @pieces[0] }
+
+  var rest = @between_ends(name) else return false
+  for piece in @pieces[1..@pieces.size - 1] {
+    at = rest.bytes.find_bytes(piece) else return false
+    rest = rest[at + piece.size..]
+  }
+
+  true
+}
+
+// Returns what's left of `name` without the first piece and the last.
+fn Name.between_ends(self, name: Str) -> Str? {
+  (try name.strip_prefix(@pieces[0])).strip_suffix(@pieces[@pieces.size - 1])
+}

@@ -1,0 +1,99 @@
+fn is_match(pattern: Str, path: Str) -> Bool {
+  (parse(pattern) else panic("{pattern} is malformed")).matches(names_of(path))
+}
+
+test is_match {
+  "bin/su", "bin/su"         => true
+  "su", "bin/su"             => false
+  "bin", "bin/su"            => false
+  "*.key", ".key"            => true
+  "*", ".hidden"             => true
+  "*", "a/b"                 => false
+  "a*a", "a"                 => false
+  "etc/**", "etc"            => true
+  "etc/**", "etc/ssl/a"      => true
+  "etc/**", "etc2"           => false
+  "a/**/a", "a"              => false
+  "**/b/**/c/**", "c/b/c"    => true
+  "**/b/**/c/**", "c/b"      => false
+  "a**", "ab"                => true
+  "a**", "a/b"               => false
+  ".", ""                    => true
+  "**", ""                   => true
+  "*", ""                    => false
+  "", ""                     => false
+  ".", "a"                   => false
+  "./a", "a"                 => false
+  "/a", "a"                  => false
+  "a/", "a"                  => false
+  "a?", "ab"                 => false
+  "[a]?\{b,c}", "[a]?\{b,c}" => true
+  `a\x2a`, "a*"              => true
+  `a\x2A`, "ab"              => false
+  `\x2a\x2a`, "a"            => false
+  `a\\*`, `a\b`              => true
+  `a\\x09`, `a\x09`          => true
+  `a\x09`, "a\t"             => true
+  `caf\xc3\xa9`, "café"      => true
+  `*\xa9`, "café"            => false
+}
+
+expect is_match(`\xff*`, system.decode_file_name([0xff, 'a']))
+
+test "a backslash has to begin an escape" {
+  expect parse(each(`a\`, `\*`, `\n`, `\x2`, `\x2*`, `\xg0`, `\x+1`, `\X2a`, `a\x2fb`)) is none
+}
+
+test "many wildcards don't make a match slow" {
+  expect not is_match("**/a/".repeat(40) + "b/**", "a/".repeat(200) + "a")
+  expect not is_match("*a".repeat(40) + "*b*", "a".repeat(250))
+}
+
+// These two try every way to match, straight from the ticket's words.
+fn model_matches(pattern: [Text], names: [Text]) -> Bool {
+  first = pattern.first() else return names.is_empty()
+  if first == "**" {
+    model_matches(pattern[1..], names) or (names.size > 0 and model_matches(pattern, names[1..]))
+  } else {
+    names.size > 0 and model_name(first, names[0]) and model_matches(pattern[1..], names[1..])
+  }
+}
+
+fn model_name(pattern: [u8], name: [u8]) -> Bool {
+  first = pattern.first() else return name.is_empty()
+  if first == '*' {
+    model_name(pattern[1..], name) or (name.size > 0 and model_name(pattern, name[1..]))
+  } else {
+    name.first() == first and model_name(pattern[1..], name[1..])
+  }
+}
+
+// Returns every list of these words that has from one to `most` of them.
+fn lists_of(words: [Text], most: Int) -> List<List<Text>> {
+  if most == 0 { return [] }
+  var lists = List<List<Text>>()
+  shorter = lists_of(words, most - 1)
+  for word in words {
+    lists.push([word])
+    for rest in shorter { lists.push([word] + rest) }
+  }
+
+  lists
+}
+
+test "every short name matches as the model says" {
+  names = lists_of(["a", "b"], 5).map(letters => letters.join(""))
+  for pattern in lists_of(["a", "b", "*"], 6).map(letters => letters.join("")) {
+    for name in names { expect is_match(pattern, name) == model_name(pattern, name) }
+  }
+}
+
+test "every short path matches as the model says" {
+  var paths = lists_of(["a", "b"], 5)
+  paths.push([])
+  for pattern in lists_of(["a", "b", "*", "**"], 5) {
+    for path in paths {
+      expect is_match(pattern.join("/"), path.join("/")) == model_matches(pattern, path)
+    }
+  }
+}
