@@ -4,6 +4,7 @@ import io
 import system
 import unix { Metadata }
 import ./bookmark { Bookmark }
+import ./modes
 import ./report
 import ./times { Time }
 import ./tree { Identity, Mode, Node }
@@ -12,6 +13,8 @@ pub table Reason | message: Str {
   changed        | "another program changed it during the run"
   shared         | "it has a hard link outside the tree"
   mode_not_kept  | "this disk can't store its standard mode"
+  rule_not_kept  | "the system won't give it its ruled mode"
+  owner_not_kept | "its ruled mode has a set-ID bit, and a copy can't keep its owner and group"
   time_not_kept  | "this disk can't store its new time"
 }
 
@@ -34,7 +37,10 @@ pub fn set_mode(edit place: Bookmark, node: Node, mode: Mode) {
     if now.mode == mode { continue }
     confirm_own(now, node, path)
     file_details.set_metadata(place.folder(), name, mode: mode)
-    if look(place.folder(), name).mode != mode { fail NotAltered { path, reason: :mode_not_kept } }
+    if look(place.folder(), name).mode != mode {
+      is_standard = mode == modes.standard(node.kind, node.mode)
+      fail NotAltered { path, reason: if is_standard { :mode_not_kept } else { :rule_not_kept } }
+    }
   }
 }
 

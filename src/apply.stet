@@ -86,11 +86,12 @@ fn Run.stop_if_asked(self) {
 }
 
 fn Run.replace_all(self, edit tree: Tree, replacements: [Replacement], edit progress: Progress) {
-  // Each replacement is made from its own node, and a link gets the target that was planned for it.
-  claim before Staging.add(_, _, number, node, target) {
+  // Each replacement is made from its own node, with the target and the mode that were planned.
+  claim before Staging.add(_, _, number, node, target, mode) {
     number < replacements.size
       and node == (old tree.nodes)[replacements[number].node]
       and target == (replacements[number].new_target else node.target)
+      and mode == replacements[number].new_mode
   }
 
   // No name is given to a copy until all the copies are whole and synced.
@@ -122,7 +123,7 @@ fn Run.replace_all(self, edit tree: Tree, replacements: [Replacement], edit prog
   for number, replacement in replacements {
     @stop_if_asked()
     node = tree.nodes[replacement.node]
-    staged.add(@top, number, node, replacement.new_target else node.target)
+    staged.add(@top, number, node, replacement.new_target else node.target, replacement.new_mode)
   }
 
   staged.sync()

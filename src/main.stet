@@ -8,6 +8,7 @@ import ./apply
 import ./cutoff { Cutoff }
 import ./links
 import ./locate { Site }
+import ./modes
 import ./output
 import ./pairs { Declared }
 import ./plan
@@ -48,7 +49,7 @@ fn run(options: Options) -> u8 {
   claim if options.dry_run or fails { apply.carry_out never called }
 
   // The plan is made from the given cutoff, and from the pairs and links of the tree that it's for.
-  claim before plan.make(given, time, found, targets) {
+  claim before plan.make(given, time, found, targets, _) {
     (if options.cutoff is some(chosen) { time == chosen.time() })
       and (last pairs.find(_, searched, _, _) returned all_found
         and identical(searched, given)
@@ -63,7 +64,7 @@ fn run(options: Options) -> u8 {
 
   // What's carried out is the plan that was made for this tree.
   claim before apply.carry_out(_, altered, carried_out, _) {
-    last plan.make(given, _, _, _) returned made
+    last plan.make(given, _, _, _, _) returned made
       and identical(given, altered)
       and made == carried_out
   }
@@ -89,7 +90,8 @@ fn run(options: Options) -> u8 {
   var warnings = List<Text>()
   found_pairs = pairs.find(site, tree, declared, edit warnings)
   new_targets = links.new_targets(site, tree, edit warnings)
-  planned = plan.make(tree, latest, found_pairs, new_targets)
+  new_modes = tree.nodes.map(node => modes.standard(node.kind, node.mode))
+  planned = plan.make(tree, latest, found_pairs, new_targets, new_modes)
   for warning in warnings { io.print_error("normalize-tree: warning: {warning}") }
 
   if not options.dry_run {

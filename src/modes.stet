@@ -1,4 +1,4 @@
-// The standard modes.
+// The standard modes, and those that a file has on its way to its new one.
 import system { FileKind }
 import ./tree { Mode }
 
@@ -38,4 +38,24 @@ test standard {
   :file, 0o610         => 0o755
   :pipe, 0o600         => 0o644
   :block_device, 0o660 => 0o660
+}
+
+pub fn has_set_id(mode: Mode) -> Bool { (mode & 0o6000) != 0 }
+
+// The mode of a copy until a step gives it its new one. It only has the special bits that stay.
+pub fn of_copy(original: Mode, new_mode: Mode) -> Mode {
+  // It gains no bit, and loses no permission.
+  claim (result | original) == original and (result & 0o777) == (original & 0o777)
+  claim if has_set_id(result) { has_set_id(new_mode) }
+
+  // If the original had the new mode, no step will set it.
+  claim if original == new_mode { result == new_mode }
+
+  original & (new_mode | 0o777)
+}
+
+test of_copy {
+  0o4755, 0o4755 => 0o4755
+  0o7750, 0o2755 => 0o2750
+  0o600, 0o4755  => 0o600
 }

@@ -3,7 +3,6 @@ part plan_terms
 
 import system
 import ./clamp { Pair }
-import ./modes
 import ./report
 import ./times { Time }
 import ./tree { Mode, Node, Tree }
@@ -12,7 +11,7 @@ pub type Action = set_mode(Mode) | set_times(modified: Time, accessed: Time)
 
 // In each of these, `node` is a position in the tree's nodes.
 pub data Step { node: Size, action: Action, syncs_first: Bool = false }
-pub data Replacement { node: Size, new_target: Text? }
+pub data Replacement { node: Size, new_target: Text?, new_mode: Mode }
 
 // The parts are carried out in this order.
 pub data Plan {
@@ -36,8 +35,16 @@ pub Impossible is Shown {
   }
 }
 
-// `new_targets` is by position in the tree's nodes.
-pub fn make(tree: Tree, cutoff: Time, pairs: [Pair], new_targets: Map<Size, Text>) -> Plan {
+// `new_targets` and `new_modes` are by position in the tree's nodes.
+pub fn make(
+  tree: Tree,
+  cutoff: Time,
+  pairs: [Pair],
+  new_targets: Map<Size, Text>,
+  new_modes: [Mode],
+) -> Plan {
+  require new_modes.size == tree.nodes.size
+
   // No time ends up later than the cutoff, or later than it was.
   claim if succeeds {
     every i, node in tree.nodes {
@@ -60,21 +67,23 @@ pub fn make(tree: Tree, cutoff: Time, pairs: [Pair], new_targets: Map<Size, Text
     every pair in pairs { keeps_order(result, pair, tree.nodes) }
   }
 
-  claim before schedule(_, _, _, paired, _) {
+  claim before schedule(_, _, _, paired, _, _) {
     every pair in pairs { paired.has(pair.source) and paired.has(pair.generated) }
   }
 
-  // Everything ends up with its standard mode, and each new target goes to its own link.
+  // Everything ends up with its new mode, and each new target goes to its own link.
   claim if succeeds {
     every i, node in tree.nodes {
-      result.after(i, node).mode == modes.standard(node.kind, node.mode)
+      result.after(i, node).mode == new_modes[i]
         and result.after(i, node).target == (new_targets.get(i) else node.target)
     }
   }
 
   // A file with hard links outside the tree gets its own copy before it's altered.
   claim if succeeds { copies_before_altering(result, tree.nodes) }
-  claim if succeeds { are_called_for(result.replacements, tree.nodes, new_targets) }
+  claim if succeeds {
+    are_called_for(result.replacements, tree.nodes, new_targets, new_modes)
+  }
 
   // Apart from a circle of pairs, only a shared socket or device is ever refused.
   claim if fails Impossible { obstacle: :cannot_copy, .. } {
@@ -86,11 +95,11 @@ pub fn make(tree: Tree, cutoff: Time, pairs: [Pair], new_targets: Map<Size, Text
   }
 
   paired = Set.of(pairs.map(pair => pair.source) + pairs.map(pair => pair.generated))
-  plan = schedule(tree, new_times, cutoff, paired, new_targets)
+  plan = schedule(tree, new_times, cutoff, paired, new_targets, new_modes)
   prove every i, node in tree.nodes {
-    plan.after(i, node) == normalized(node, new_times[i], cutoff, new_targets.get(i))
+    plan.after(i, node) == normalized(node, new_times[i], cutoff, new_targets.get(i), new_modes[i])
   } by {
-    needed_steps_normalize(plan, tree.nodes, new_times, cutoff, new_targets, i)
+    needed_steps_normalize(plan, tree.nodes, new_times, cutoff, new_targets, new_modes, i)
   }
 
   plan
@@ -102,8 +111,9 @@ fn schedule(
   cutoff: Time,
   paired: Set<Size>,
   new_targets: Map<Size, Text>,
+  new_modes: [Mode],
 ) -> Plan {
-  require new_times.size == tree.nodes.size
+  require new_times.size == tree.nodes.size, new_modes.size == tree.nodes.size
   claim if succeeds { copies_before_altering(result, tree.nodes) }
   claim if fails {
     any node in tree.nodes { is_stuck(node) }
@@ -111,14 +121,14 @@ fn schedule(
 
   // It has all the steps and replacements that are needed, and no others.
   claim if succeeds {
-    are_needed(result.folder_modes, tree.nodes, new_times, cutoff)
-      and are_needed(result.details, tree.nodes, new_times, cutoff)
-      and are_called_for(result.replacements, tree.nodes, new_targets)
+    are_needed(result.folder_modes, tree.nodes, new_times, cutoff, new_modes)
+      and are_needed(result.details, tree.nodes, new_times, cutoff, new_modes)
+      and are_called_for(result.replacements, tree.nodes, new_targets, new_modes)
   }
 
   claim if succeeds {
     every i, node in tree.nodes {
-      result.covers(i, node, new_times[i], cutoff)
+      result.covers(i, node, new_times[i], cutoff, new_modes[i])
         and (not new_targets.has(i) or replaces(result.replacements, i))
     }
   }
@@ -135,20 +145,26 @@ fn schedule(
   var plan = Plan { removes_leftover: tree.has_leftover }, synced_for: Time? = none
   for at, index in in_order {
     invariant copies_before_altering(plan, tree.nodes)
-    invariant are_needed(plan.folder_modes, tree.nodes, new_times, cutoff)
-    invariant are_needed(plan.details, tree.nodes, new_times, cutoff)
-    invariant every i in in_order[..at] { plan.covers(i, tree.nodes[i], new_times[i], cutoff) }
+    invariant are_needed(plan.folder_modes, tree.nodes, new_times, cutoff, new_modes)
+    invariant are_needed(plan.details, tree.nodes, new_times, cutoff, new_modes)
+    invariant every i in in_order[..at] {
+      plan.covers(i, tree.nodes[i], new_times[i], cutoff, new_modes[i])
+    }
+
     invariant every i in in_order[..at] { not new_targets.has(i) or replaces(plan.replacements, i) }
 
     node = tree.nodes[index]
-    work = work_for(node, new_times[index], cutoff)
+    work = work_for(node, new_times[index], cutoff, new_modes[index])
     new_target = new_targets.get(index)
     if work.needs_copy or new_target is not none {
-      plan.replacements.push(Replacement { node: index, new_target })
+      plan.replacements.push(Replacement { node: index, new_target, new_mode: new_modes[index] })
     }
 
     for taken, action in work.actions {
-      invariant every i in in_order[..at] { plan.covers(i, tree.nodes[i], new_times[i], cutoff) }
+      invariant every i in in_order[..at] {
+        plan.covers(i, tree.nodes[i], new_times[i], cutoff, new_modes[i])
+      }
+
       invariant every earlier in work.actions[..taken] { plan.takes(index, earlier) }
       invariant is_earliest_first(plan.details, new_times)
       invariant syncs_before_moving(plan.details, tree.nodes, new_times, paired)
@@ -175,7 +191,7 @@ fn schedule(
 
 data Work { needs_copy: Bool, actions: List<Action> }
 
-fn work_for(node: Node, modified: Time, cutoff: Time) -> Work {
+fn work_for(node: Node, modified: Time, cutoff: Time, mode: Mode) -> Work {
   // A file with hard links elsewhere is only altered if it gets its own copy.
   claim if succeeds and node.kind is not :folder and node.link_count > node.paths.size {
     result.needs_copy == (result.actions.size > 0)
@@ -188,12 +204,11 @@ fn work_for(node: Node, modified: Time, cutoff: Time) -> Work {
 
   claim if succeeds {
     every action: Action {
-      result.actions.has(action) == is_needed(action, node, modified, cutoff)
+      result.actions.has(action) == is_needed(action, node, modified, cutoff, mode)
     }
   }
 
   var actions = List<Action>()
-  mode = modes.standard(node.kind, node.mode)
   if mode != node.mode { actions.push(:set_mode(mode)) }
 
   // An access time that this run may have moved by reading is put back.

@@ -50,10 +50,12 @@ spec fn are_called_for(
   replacements: [Replacement],
   nodes: [Node],
   new_targets: Map<Size, Text>,
+  new_modes: [Mode],
 ) -> Bool {
   every replacement in replacements {
     replacement.node < nodes.size
       and replacement.new_target == new_targets.get(replacement.node)
+      and new_modes.get(replacement.node) == replacement.new_mode
       and (replacement.new_target is not none or has_name_outside(nodes[replacement.node]))
   }
 }
@@ -78,28 +80,41 @@ spec fn Plan.takes(self, i: Int, action: Action) -> Bool {
   has_step(@folder_modes, i, action) or has_step(@details, i, action)
 }
 
-// Whether a node needs this action, if it's to end up with this modification time.
-spec fn is_needed(action: Action, node: Node, modified: Time, cutoff: Time) -> Bool {
+// Whether a node needs this action, if it's to end up with this modification time and mode.
+spec fn is_needed(action: Action, node: Node, modified: Time, cutoff: Time, mode: Mode) -> Bool {
   match action {
-    :set_mode(mode) => mode == modes.standard(node.kind, node.mode) and mode != node.mode
+    :set_mode(new_mode) => new_mode == mode and mode != node.mode
     :set_times(new_modified, accessed) => new_modified == modified
       and accessed == min(node.accessed, cutoff)
       and (node.was_read or modified != node.modified or accessed != node.accessed)
   }
 }
 
-spec fn are_needed(steps: [Step], nodes: [Node], new_times: [Time], cutoff: Time) -> Bool {
+spec fn are_needed(
+  steps: [Step],
+  nodes: [Node],
+  new_times: [Time],
+  cutoff: Time,
+  new_modes: [Mode],
+) -> Bool {
   every step in steps {
     step.node < nodes.size
       and step.node < new_times.size
-      and is_needed(step.action, nodes[step.node], new_times[step.node], cutoff)
+      and step.node < new_modes.size
+      and is_needed(
+        step.action,
+        nodes[step.node],
+        new_times[step.node],
+        cutoff,
+        new_modes[step.node],
+      )
   }
 }
 
 // The plan has every step that the node at position `i` needs.
-spec fn Plan.covers(self, i: Int, node: Node, modified: Time, cutoff: Time) -> Bool {
+spec fn Plan.covers(self, i: Int, node: Node, modified: Time, cutoff: Time, mode: Mode) -> Bool {
   every action: Action {
-    if is_needed(action, node, modified, cutoff) { @takes(i, action) }
+    if is_needed(action, node, modified, cutoff, mode) { @takes(i, action) }
   }
 }
 
@@ -165,10 +180,16 @@ proof fn steps_set_details(steps: [Step], i: Int, node: Node, goal: Node) {
   if steps.size > 0 { steps_set_details(steps[..steps.size - 1], i, node, goal) }
 }
 
-spec fn normalized(node: Node, modified: Time, cutoff: Time, new_target: Text?) -> Node {
+spec fn normalized(
+  node: Node,
+  modified: Time,
+  cutoff: Time,
+  new_target: Text?,
+  mode: Mode,
+) -> Node {
   Node {
     ..node,
-    mode: modes.standard(node.kind, node.mode),
+    mode,
     modified,
     accessed: min(node.accessed, cutoff),
     target: new_target else node.target,
@@ -182,16 +203,17 @@ proof fn needed_steps_normalize(
   new_times: [Time],
   cutoff: Time,
   new_targets: Map<Size, Text>,
+  new_modes: [Mode],
   i: Size,
 ) {
-  require i < nodes.size, nodes.size == new_times.size
-  require are_needed(plan.folder_modes, nodes, new_times, cutoff)
-  require are_needed(plan.details, nodes, new_times, cutoff)
-  require are_called_for(plan.replacements, nodes, new_targets)
-  require plan.covers(i, nodes[i], new_times[i], cutoff)
+  require i < nodes.size, nodes.size == new_times.size, nodes.size == new_modes.size
+  require are_needed(plan.folder_modes, nodes, new_times, cutoff, new_modes)
+  require are_needed(plan.details, nodes, new_times, cutoff, new_modes)
+  require are_called_for(plan.replacements, nodes, new_targets, new_modes)
+  require plan.covers(i, nodes[i], new_times[i], cutoff, new_modes[i])
   require not new_targets.has(i) or replaces(plan.replacements, i)
 
-  spec goal = normalized(nodes[i], new_times[i], cutoff, new_targets.get(i))
+  spec goal = normalized(nodes[i], new_times[i], cutoff, new_targets.get(i), new_modes[i])
   claim plan.after(i, nodes[i]) == goal
 
   spec steps = plan.folder_modes + plan.details
@@ -201,8 +223,12 @@ proof fn needed_steps_normalize(
   steps_set_details(steps, i, after_replacements(plan.replacements, i, nodes[i]), goal)
 
   // If no step sets its mode, that was right already.
-  prove if is_needed(set_mode, nodes[i], new_times[i], cutoff) { has_step(steps, i, set_mode) }
+  prove if is_needed(set_mode, nodes[i], new_times[i], cutoff, new_modes[i]) {
+    has_step(steps, i, set_mode)
+  }
 
   // The same goes for its times.
-  prove if is_needed(set_times, nodes[i], new_times[i], cutoff) { has_step(steps, i, set_times) }
+  prove if is_needed(set_times, nodes[i], new_times[i], cutoff, new_modes[i]) {
+    has_step(steps, i, set_times)
+  }
 }

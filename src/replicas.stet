@@ -3,11 +3,14 @@ import file_details
 import io
 import system
 import unix { FileControl, FileInfo, Metadata }
+import ./alter { NotAltered }
+import ./modes
 import ./times
-import ./tree { Identity, Node }
+import ./tree { Identity, Mode, Node }
 
 // Makes `name` in `into`, with the node's contents, permissions and times. A link gets `target`.
-pub fn make(top: io.Folder, node: Node, target: Str, into: io.Folder, name: Str) {
+// `new_mode` is the mode that it's to end with.
+pub fn make(top: io.Folder, node: Node, target: Str, new_mode: Mode, into: io.Folder, name: Str) {
   original = file_details.metadata_in(top, node.path()) else fail top.error(node.path(), :missing)
   match node.kind {
     :file => copy_file(top, node, into, name)
@@ -26,14 +29,27 @@ pub fn make(top: io.Folder, node: Node, target: Str, into: io.Folder, name: Str)
       panic("a plan only copies what `can_be_copied` allows")
   }
 
-  // The copy may have another owner, so it never gets the set-user-ID or set-group-ID bit.
+  // With another owner or group, a set-ID program would run with someone else's rights.
+  if modes.has_set_id(new_mode) {
+    replica = alter.look(into, name)
+    if replica.user != original.user or replica.group != original.group {
+      fail NotAltered { path: node.path(), reason: :owner_not_kept }
+    }
+  }
+
+  mode = modes.of_copy(node.mode, new_mode)
   file_details.set_metadata(
     into,
     name,
-    mode: if node.kind is :link { none } else { node.mode & 0o777 },
+    mode: if node.kind is :link { none } else { mode },
     modified: times.to_file_time(node.modified),
     accessed: times.to_file_time(node.accessed),
   )
+
+  // Linux may drop the set-group-ID bit without a word, and there may be no later step to notice.
+  if modes.has_set_id(mode) and alter.look(into, name).mode != mode {
+    fail NotAltered { path: node.path(), reason: :rule_not_kept }
+  }
 }
 
 fn copy_file(top: io.Folder, node: Node, into: io.Folder, name: Str) {

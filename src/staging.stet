@@ -5,7 +5,7 @@ import io
 import ./alter { NotAltered }
 import ./replicas
 import ./times
-import ./tree { Identity, Node, parent_of, staging_name }
+import ./tree { Identity, Mode, Node, parent_of, staging_name }
 
 pub type Staging { folder: io.Folder }
 
@@ -15,14 +15,14 @@ pub fn create(top: io.Folder) -> Staging {
 }
 
 // Makes one replacement, with a name for each of the node's paths, so that they stay one file.
-pub fn Staging.add(self, top: io.Folder, number: Size, node: Node, target: Str) {
+pub fn Staging.add(self, top: io.Folder, number: Size, node: Node, target: Str, new_mode: Mode) {
   first = staged_name(number, 0)
   {
-    replicas.make(top, node, target, @folder, first)
+    replicas.make(top, node, target, new_mode, @folder, first)
     for at in 1..node.paths.size {
       file_details.make_hard_link_in(@folder, first, staged_name(number, at))
     }
-  } catch e {
+  } catch io.Error(e) {
     fail top.error(node.path(), e.reason)  // A staged name would mean nothing to the user.
   }
 }

@@ -5,15 +5,23 @@ import ./scan
 with Fs, Disk, FileInfo, FileControl = FakeDisk.new()
 
 // Stages a copy of t/a, which is a hard link to the file store.
-fn staged_copy(mode: Int = 0o644) -> (io.Folder, Node, Staging) {
+fn staged_copy(mode: Int = 0o644, new_mode: Mode = 0o644) -> (io.Folder, Node, Staging) {
+  share(mode)
+  stage(new_mode)
+}
+
+fn share(mode: Int) {
   folder("t")
   file("store", "one", mode)
   set_time("store", early)
   hard_link("t/a", "store")
+}
+
+fn stage(new_mode: Mode) -> (io.Folder, Node, Staging) {
   top = io.Folder.open_to_edit("/t")
   node = copy scan.read_tree(top).nodes[1]
   staged = create(top)
-  staged.add(top, 0, node, "")
+  staged.add(top, 0, node, "", new_mode)
   (top, node, staged)
 }
 
@@ -41,6 +49,21 @@ test "a copy never runs with its owner's rights, even before its mode is set" {
   (top, node, staged) = staged_copy(0o6750)
   _ = staged.put_in_place(top, 0, node)
   expect details("t/a").mode == 0o750 and details("store").mode == 0o6750
+}
+
+test "a copy has the special bits that stay, before it gets its name" {
+  mode = each(0o4755, 0o2755, 0o1644)
+  (top, node, staged) = staged_copy(mode, mode)
+  _ = staged.put_in_place(top, 0, node)
+  expect details("t/a").mode == mode and details("t/a").inode != details("store").inode
+}
+
+test "a copy that's to be set-ID has to keep the original's owner and group" {
+  share(0o755)
+  (user, group) = each((8, 0), (7, 8))
+  file_details.chown("/store", user, group)
+  Fs.user = 7  // Only root can give a file away, or to a group that it isn't in.
+  expect stage(each(0o4755, 0o2755)) fails NotAltered { reason: :owner_not_kept, .. }
 }
 
 test is_staged_name {
