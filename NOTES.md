@@ -44,4 +44,5 @@ The owner has accepted these exceptions. Rules 1, 4 and 7 don't hold for the acc
 - Of several bad lines, the first malformed one is reported, or else the first that finds nothing.
 - A list that names standard input's own pipe or file, as /dev/stdin does, counts as reading standard input.
 - Write permission is only lent to the folders that get a new link or copy, and to the top. It's taken back once those are in place. A run that stops before then leaves it lent, and lists the mode that the folder now has, if that isn't the one it had.
+- On a disk that can't be synced whole, a file that this user can't read isn't synced. If it's in a pair, the run stops before it moves a paired file.
 - A run stops if the system won't keep a ruled mode, as when a user without privileges asks for set-group-ID on a file of a group that they aren't in.

@@ -4,6 +4,7 @@ import sockets { SignalQueue }
 import unix { FileControl, SignalKind }
 import ./alter
 import ./bookmark { Bookmark }
+import ./clamp { Pair }
 import ./plan { Action, Plan, Replacement, Step }
 import ./staging { Staging }
 import ./tree { Node, Tree }
@@ -21,7 +22,13 @@ pub Interrupted is Shown {
 
 // Stops at the first failure, since going on could put a pair out of order. A signal to stop is
 // only heeded between steps. A node that's replaced gets its new identity in `tree`.
-pub fn carry_out(top: io.Folder, edit tree: Tree, plan: Plan, edit progress: Progress) {
+pub fn carry_out(
+  top: io.Folder,
+  edit tree: Tree,
+  plan: Plan,
+  pairs: [Pair],
+  edit progress: Progress,
+) {
   // A run that finishes has done all of the plan.
   claim if succeeds and old progress.done == Plan {} { progress.done == plan }
 
@@ -37,7 +44,7 @@ pub fn carry_out(top: io.Folder, edit tree: Tree, plan: Plan, edit progress: Pro
   }
 
   sockets.receive_signals([:int, :term, :hup], signals => {
-    run = Run { top, signals }
+    run = Run { top, signals, pairs }
     run.take_steps(tree, plan.folder_modes, edit progress.done.folder_modes, edit progress.altering)
     if plan.removes_leftover {
       staging.remove(top)
@@ -56,11 +63,12 @@ pub fn carry_out(top: io.Folder, edit tree: Tree, plan: Plan, edit progress: Pro
     run.take_steps(tree, plan.details, edit progress.done.details, edit progress.altering)
 
     // Even a run with nothing to do syncs, since an earlier one may have been killed before it did.
-    sync(top, tree)
+    sync(top, tree, [])
   })
 }
 
-fn sync(top: io.Folder, tree: Tree) {
+// `pairs` are those whose order rests on this sync.
+fn sync(top: io.Folder, tree: Tree, pairs: [Pair]) {
   claim if succeeds {
     FileControl.sync_filesystem returned :done or io.Folder.sync_all returned _
   }
@@ -68,10 +76,18 @@ fn sync(top: io.Folder, tree: Tree) {
   match FileControl.sync_filesystem(top.handle) {
     :done => {}
     :failed(:invalid) => {
-      // This disk can't be synced as a whole.
-      top.sync_all(
-        tree.nodes.filter(node => node.kind is :file | :folder).map(node => node.paths[0])
-      )
+      // This disk can't be synced as a whole, and a file can only be synced if it can be read. One
+      // that a rule has closed is left out, unless a power cut could then reverse a pair.
+      paired = Set.of(pairs.map(pair => pair.source) + pairs.map(pair => pair.generated))
+      var paths = List<Text>()
+      for index, node in tree.nodes {
+        if node.kind is :folder
+            or (node.kind is :file and (paired.has(index) or can_read(top, node.path()))) {
+          paths.push(node.path())
+        }
+      }
+
+      top.sync_all(paths)
     }
     :failed(reason) => fail top.error("", reason)
     :canceled => fail top.error("", :canceled)
@@ -79,7 +95,12 @@ fn sync(top: io.Folder, tree: Tree) {
   }
 }
 
-type Run { top: read io.Folder, signals: read SignalQueue }
+fn can_read(top: io.Folder, path: Str) -> Bool {
+  _ = top.open(path) catch io.Error { reason: :denied, .. } { return false }
+  true
+}
+
+type Run { top: read io.Folder, signals: read SignalQueue, pairs: [Pair] }
 
 fn Run.stop_if_asked(self) {
   if @signals.next(wait: 0s) is some(signal) { fail Interrupted { signal } }
@@ -172,7 +193,7 @@ fn Run.take_steps(self, tree: Tree, steps: [Step], edit done: List<Step>, edit a
     invariant sync never failed and sync.calls.size == steps[..at].count(step => step.syncs_first)
 
     @stop_if_asked()
-    if step.syncs_first { sync(@top, tree) }
+    if step.syncs_first { sync(@top, tree, @pairs) }
     altering = step.node
     node = tree.nodes[step.node]
     match step.action {

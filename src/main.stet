@@ -1,4 +1,5 @@
-// normalize-tree TREE [--cutoff TIME] [--pair SOURCE GENERATED]... [--pairs FILE]... [--dry-run]
+// normalize-tree TREE [--cutoff TIME] [--pair SOURCE GENERATED]... [--pairs FILE]...
+//   [--rules FILE]... [--dry-run]
 import cli
 import error
 import io
@@ -8,11 +9,11 @@ import ./apply
 import ./cutoff { Cutoff }
 import ./links
 import ./locate { Site }
-import ./modes
 import ./output
 import ./pairs { Declared }
 import ./plan
 import ./report
+import ./rules { Rule }
 import ./scan
 
 // Gives a release folder standard file details, and prints its inventory and what was altered.
@@ -21,6 +22,7 @@ data Options {
   cutoff: Cutoff?,              // the latest time to allow, if it isn't $SOURCE_DATE_EPOCH
   pair: List<Declared>,         // keep these two in order, given by their paths in the tree
   pairs: List<cli.FileOrDash>,  // read more pairs, one on each line, with a tab between the paths
+  rules: List<cli.FileOrDash>,  // read rules that set modes, by pattern
   dry_run: Bool,                // print what a run would, and alter nothing
 }
 
@@ -29,6 +31,7 @@ Options is cli.Cli {
   cutoff as "--cutoff TIME",
   pair as "--pair SOURCE GENERATED",
   pairs as "--pairs FILE",
+  rules as "--rules FILE",
   dry_run as "-n --dry-run"
 }
 
@@ -63,7 +66,7 @@ fn run(options: Options) -> u8 {
   claim before report.inventory(_) { options.dry_run or apply.carry_out returned _ }
 
   // What's carried out is the plan that was made for this tree.
-  claim before apply.carry_out(_, altered, carried_out, _) {
+  claim before apply.carry_out(_, altered, carried_out, _, _) {
     last plan.make(given, _, _, _, _) returned made
       and identical(given, altered)
       and made == carried_out
@@ -79,6 +82,8 @@ fn run(options: Options) -> u8 {
   latest = (options.cutoff else cutoff_from_environment()).time()
   var declared = copy options.pair, unread = List<Metadata>()
   for list in options.pairs { declared.append(pairs.read_list(list, edit unread)) }
+  var ruled = List<Rule>()
+  for list in options.rules { ruled.append(rules.read_list(list, edit unread)) }
 
   top = io.Folder.open_to_edit(options.tree.path())
   _lock = top.lock(shared: options.dry_run)  // Runs on the same tree take turns.
@@ -86,17 +91,18 @@ fn run(options: Options) -> u8 {
   tree.discount_reading(unread)
   output.confirm_outside(tree)
   site = Site.of(options.tree.path())
+  rules.confirm_used(ruled, tree)
+  new_modes = rules.new_modes(ruled, tree)
 
   var warnings = List<Text>()
   found_pairs = pairs.find(site, tree, declared, edit warnings)
   new_targets = links.new_targets(site, tree, edit warnings)
-  new_modes = tree.nodes.map(node => modes.standard(node.kind, node.mode))
   planned = plan.make(tree, latest, found_pairs, new_targets, new_modes)
   for warning in warnings { io.print_error("normalize-tree: warning: {warning}") }
 
   if not options.dry_run {
     var progress = apply.Progress {}
-    apply.carry_out(top, edit tree, planned, edit progress) catch e {
+    apply.carry_out(top, edit tree, planned, found_pairs, edit progress) catch e {
       _ = print(report.changes(tree, progress.done, progress.altering))
       if e is apply.Interrupted(stop) { Signals.exit_with_signal(stop.signal) }
       return io.report(unfinished, "normalize-tree: stopped before the end: {e}")

@@ -453,3 +453,113 @@ test "a file that can't be read still gets its mode" with scenarios {
     expect changes_by("/t").has("mode\ta\t0000\t0644")
   })
 }
+
+const ruled = "/t --rules -"
+
+test "the last line that matches a file gives its mode, and others still count" with scenarios {
+  with_tree(() => {
+    folder("t/keys.key")
+    for name in ["a.key", "b.key", "su"] { file("t/{name}", mode: 0o640) }
+    link("t/l.key", "su")
+    file("first", "# Keys\n\nfile\t400\tb.key\r\nfile\t600\t*.key\n")
+    set_all_times("t", early)
+    arguments = "/t --rules /first --rules -"
+    expect changes_by(arguments, input: "file\t0000\ta.*\n")
+      == ["mode\ta.key\t0640\t0000", "mode\tb.key\t0640\t0600", "mode\tsu\t0640\t0644"]
+
+    expect ["a.key", "b.key", "su"].map(name => details("t/{name}").mode) == [0, 0o600, 0o644]
+    expect changes_by(arguments, input: "file\t0000\ta.*\n") == []
+  })
+}
+
+table BadLine    | text: Str             | message: Str {
+  spaces         | "file 600 d/a"        | "isn't three fields with tabs between them"
+  blank          | " "                   | "isn't three fields with tabs between them"
+  extra_field    | "file\t600\td/a\t"    | "isn't three fields with tabs between them"
+  unknown_kind   | "link\t600\td/a"      | "doesn't begin with file"
+  short_mode     | "file\t60\td/a"       | "has a mode that isn't three or four octal digits"
+  long_mode      | "file\t00600\td/a"    | "has a mode that isn't three or four octal digits"
+  not_octal      | "file\t608\td/a"      | "has a mode that isn't three or four octal digits"
+  signed_mode    | "file\t+600\td/a"     | "has a mode that isn't three or four octal digits"
+  bad_escape     | "file\t600\td\\a"     | "has a backslash that doesn't begin one of the inventory's escapes"
+  no_pattern     | "file\t600\t"         | "matches nothing"
+  only_a_folder  | "file\t600\td"        | "matches nothing"
+  only_a_link    | "file\t600\tto_a"     | "matches nothing"
+  through_a_link | "file\t600\tto_d/a"   | "matches nothing"
+  outside        | "file\t600\t../rules" | "matches nothing"
+}
+
+test "a bad rule is refused by its file and line, and nothing is altered" with scenarios {
+  with_tree(() => {
+    folder("t/d")
+    file("t/d/a")
+    link("t/to_a", "d/a")
+    link("t/to_d", "d")
+    for line in BadLine.all {
+      text = "# Modes\n\nfile\t600\t**\n{line.text}\n"
+      file("rules", text)
+      changes_before = main_host().edit_disk(disk => disk.changes_tried)
+      expect run_command("/t --rules /rules") == refusal("/rules: line 4 {line.message}")
+      expect run_command(ruled, input: text) == refusal("standard input: line 4 {line.message}")
+      expect main_host().edit_disk(disk => disk.changes_tried) == changes_before
+    }
+  })
+}
+
+test "two hard links have to get the same mode" with scenarios {
+  with_tree(() => {
+    folder("t/bin")
+    file("t/bin/su", mode: 0o755)
+    hard_link("t/bin/ls", "t/bin/su")
+    set_all_times("t", early)
+    expect run_command(ruled, input: "file\t4755\tbin/su")
+      == refusal("bin/ls and bin/su are one file, but would get the modes 0755 and 4755")
+
+    expect changes_by(ruled, input: "file\t755\tbin/su") == []
+    expect changes_by(ruled, input: "file\t4755\tbin/*")
+      == ["mode\tbin/ls\t0755\t4755", "mode\tbin/su\t0755\t4755"]
+  })
+}
+
+test "a shared file's copy ends with the ruled mode, and the original keeps its own"
+    with scenarios {
+  with_tree(() => {
+    mode = each(0o4755, 0o2750)
+    file("store", "su", mode)
+    folder("t/bin")
+    hard_link("t/bin/su", "store")
+    set_all_times("t", early)
+    set_time("store", late)
+    mode_change: List<Text> = if mode == 0o4755 { [] } else { ["mode\tbin/su\t2750\t4755"] }
+    expect changes_by(ruled, input: "file\t4755\tbin/su")
+      == ["copied\tbin/su"] + mode_change + [
+        "modified\tbin/su\t2027-01-15T08:00:00Z\t2023-11-14T22:13:20Z",
+        "accessed\tbin/su\t2027-01-15T08:00:00Z\t2023-11-14T22:13:20Z",
+      ]
+
+    store = details("store")
+    expect (store.mode, store.modified, store.links) == (mode, FileTime.from_seconds(late), 1)
+    expect details("t/bin/su").mode == 0o4755
+    expect changes_by(ruled, input: "file\t4755\tbin/su") == []
+  })
+}
+
+test "a file can be ruled unreadable, even on a disk that can't be synced whole" with scenarios {
+  with_tree(() => {
+    file("t/a")
+    built_in_order(["source", "cache"])
+    main_host().edit_disk(disk => disk.file_system = each(ext4, fuse))
+    _ = changes_by("{ruled} --pair source cache", input: "file\t200\ta")
+    expect details("t/a").mode == 0o200 and seconds_before_cutoff("a") == 0
+    expect changes_by("{ruled} --pair source cache", input: "file\t200\ta") == []
+  })
+}
+
+test "a cache doesn't move if its source's new time can't be synced" with scenarios {
+  with_tree(() => {
+    built_in_order(["source", "cache"])
+    main_host().edit_disk(disk => disk.file_system = fuse)
+    expect run_command("{ruled} --pair source cache", input: "file\t200\tsource").exit_code == 1
+    expect details("t/cache").modified.seconds == late
+  })
+}

@@ -79,7 +79,7 @@ fn time_change(what: Str, from: Time, to: Time) -> List<Change> {
   }
 }
 
-fn mode_text(mode: Mode) -> Text { mode.to_radix(8, 4) }
+pub fn mode_text(mode: Mode) -> Text { mode.to_radix(8, 4) }
 
 pub fn path_text(path: Str) -> Text {
   if path.is_empty() { "." } else { escaped(path) }
