@@ -40,12 +40,15 @@ pub fn carry_out(
   // Its copies are all in place before any file's mode or time is set.
   claim before Run.take_steps(_, _, steps, _, _) {
     steps == plan.folder_modes
-      or (steps == plan.details and (plan.replacements.is_empty() or Run.replace_all returned _))
+      or steps == plan.loans
+      or ((steps == plan.repayments or steps == plan.details)
+        and (plan.replacements.is_empty() or Run.replace_all returned _))
   }
 
   sockets.receive_signals([:int, :term, :hup], signals => {
     run = Run { top, signals, pairs }
     run.take_steps(tree, plan.folder_modes, edit progress.done.folder_modes, edit progress.altering)
+    run.take_steps(tree, plan.loans, edit progress.done.loans, edit progress.altering)
     if plan.removes_leftover {
       staging.remove(top)
       progress.done.removes_leftover = true
@@ -60,6 +63,7 @@ pub fn carry_out(
       staging.remove(top)
     }
 
+    run.take_steps(tree, plan.repayments, edit progress.done.repayments, edit progress.altering)
     run.take_steps(tree, plan.details, edit progress.done.details, edit progress.altering)
 
     // Even a run with nothing to do syncs, since an earlier one may have been killed before it did.

@@ -59,7 +59,7 @@ fn Site.look(self, tree: Tree, real: Str) -> Found {
   }
 }
 
-// A folder in the tree counts as open, since it's about to get the standard mode.
+// A folder in the tree counts as open, since it's about to get a mode that its owner can search.
 fn Site.can_search(self, real: Str) -> Bool {
   @path_in_tree(real) is not none
     or FileInfo.check_access(system.any_path("{real}/"), :execute) is not :failed(:denied)

@@ -472,21 +472,25 @@ test "the last line that matches a file gives its mode, and others still count" 
   })
 }
 
-table BadLine    | text: Str             | message: Str {
-  spaces         | "file 600 d/a"        | "isn't three fields with tabs between them"
-  blank          | " "                   | "isn't three fields with tabs between them"
-  extra_field    | "file\t600\td/a\t"    | "isn't three fields with tabs between them"
-  unknown_kind   | "link\t600\td/a"      | "doesn't begin with file"
-  short_mode     | "file\t60\td/a"       | "has a mode that isn't three or four octal digits"
-  long_mode      | "file\t00600\td/a"    | "has a mode that isn't three or four octal digits"
-  not_octal      | "file\t608\td/a"      | "has a mode that isn't three or four octal digits"
-  signed_mode    | "file\t+600\td/a"     | "has a mode that isn't three or four octal digits"
-  bad_escape     | "file\t600\td\\a"     | "has a backslash that doesn't begin one of the inventory's escapes"
-  no_pattern     | "file\t600\t"         | "matches nothing"
-  only_a_folder  | "file\t600\td"        | "matches nothing"
-  only_a_link    | "file\t600\tto_a"     | "matches nothing"
-  through_a_link | "file\t600\tto_d/a"   | "matches nothing"
-  outside        | "file\t600\t../rules" | "matches nothing"
+table BadLine      | text: Str             | message: Str {
+  spaces           | "file 600 d/a"        | "isn't three fields with tabs between them"
+  blank            | " "                   | "isn't three fields with tabs between them"
+  extra_field      | "file\t600\td/a\t"    | "isn't three fields with tabs between them"
+  unknown_kind     | "link\t600\td/a"      | "doesn't begin with file or folder"
+  short_mode       | "file\t60\td/a"       | "has a mode that isn't three or four octal digits"
+  long_mode        | "file\t00600\td/a"    | "has a mode that isn't three or four octal digits"
+  not_octal        | "file\t608\td/a"      | "has a mode that isn't three or four octal digits"
+  signed_mode      | "file\t+600\td/a"     | "has a mode that isn't three or four octal digits"
+  bad_escape       | "file\t600\td\\a"     | "has a backslash that doesn't begin one of the inventory's escapes"
+  no_pattern       | "file\t600\t"         | "matches nothing"
+  only_a_folder    | "file\t600\td"        | "matches nothing"
+  only_a_file      | "folder\t700\td/a"    | "matches nothing"
+  link_to_a_folder | "folder\t700\tto_d"   | "matches nothing"
+  unsearchable     | "folder\t655\td"      | "has a mode that doesn't let a folder's owner read and search it"
+  unreadable       | "folder\t355\td"      | "has a mode that doesn't let a folder's owner read and search it"
+  only_a_link      | "file\t600\tto_a"     | "matches nothing"
+  through_a_link   | "file\t600\tto_d/a"   | "matches nothing"
+  outside          | "file\t600\t../rules" | "matches nothing"
 }
 
 test "a bad rule is refused by its file and line, and nothing is altered" with scenarios {
@@ -561,5 +565,101 @@ test "a cache doesn't move if its source's new time can't be synced" with scenar
     main_host().edit_disk(disk => disk.file_system = fuse)
     expect run_command("{ruled} --pair source cache", input: "file\t200\tsource").exit_code == 1
     expect details("t/cache").modified.seconds == late
+  })
+}
+
+const sealed = "folder\t555\t**"
+
+// The top and lib have this mode, and lib holds a link that has to be rewritten.
+fn tree_with_link(mode: Int) {
+  folder("t/lib")
+  folder("t/share", mode)
+  link("t/lib/link", "/t/share")
+  for path in ["t", "t/lib"] { set_mode(path, mode) }
+  set_all_times("t", early)
+}
+
+fn folder_modes() -> List<Int> { ["t", "t/lib", "t/share"].map(path => details(path).mode) }
+
+test "a link is rewritten in a folder that's to be read-only, and the loan isn't listed"
+    with scenarios {
+  with_tree(() => {
+    mode = each("0555", "0755", "0500")
+    tree_with_link(mode.parse_digits(8) else panic("it's octal"))
+    expected: List<Text> = [
+      "mode\t.\t{mode}\t0555",
+      "mode\tlib\t{mode}\t0555",
+      "target\tlib/link\t/t/share\t../share",
+      "mode\tshare\t{mode}\t0555",
+    ]
+
+    expect changes_by(ruled, input: sealed)
+      == expected.filter(line => not line.ends_with("0555\t0555"))
+    expect folder_modes() == [0o555, 0o555, 0o555]
+    expect changes_by(ruled, input: sealed) == [] and target("t/lib/link") == "../share"
+  })
+}
+
+test "a leftover is removed from a top that's to stay read-only" with scenarios {
+  with_tree(() => {
+    folder("t/.normalize-tree-staging")
+    set_mode("t", 0o555)
+    set_all_times("t", early)
+    expect changes_by(ruled, input: sealed) == ["removed\t.normalize-tree-staging"]
+    expect details("t").mode == 0o555
+  })
+}
+
+test "a run that stops lists what's still lent, and the next takes it back" with scenarios {
+  with_tree(() => {
+    tree_with_link(0o555)
+    main_host().edit_disk(disk => disk.supports_links = false)
+    ended = run_command(ruled, input: sealed)
+    expect ended.exit_code == 1
+    expect ended.stdout == "Changes\nmode\t.\t0555\t0755\nmode\tlib\t0555\t0755\n"
+    expect folder_modes() == [0o755, 0o755, 0o555]
+
+    main_host().edit_disk(disk => disk.supports_links = true)
+    _ = changes_by(ruled, input: sealed)
+    expect folder_modes() == [0o555, 0o555, 0o555]
+  })
+}
+
+// A path's mode before a run, its ruled one, and what it may be lent.
+table Ruled     | path: Str  | had: Int | ends: Int | lent: Int {
+  top           | "t"        | 0o700    | 0o1555    | 0o200
+  written       | "t/d"      | 0o500    | 0o550     | 0o200
+  unwritten     | "t/e"      | 0o500    | 0o510     | 0
+  key           | "t/d/key"  | 0o400    | 0o440     | 0
+  program       | "t/d/su"   | 0o4750   | 0o4750    | 0
+  other_program | "t/d/wall" | 0o4700   | 0o2510    | 0
+  unshared      | "t/e/key"  | 0o600    | 0o400     | 0
+}
+
+test "whatever fails, no path gets a bit that it neither had nor is ruled to have" with scenarios {
+  with_tree(() => {
+    for path in ["t/d", "t/e"] { folder(path) }
+    var text = ""
+    for case in reverse Ruled.all {
+      is_folder = case is :top | :written | :unwritten
+      if is_folder { set_mode(case.path, case.had) } else { file(case.path, "secret", case.had) }
+      if case.path.starts_with("t/d/") { hard_link(case.name, case.path) }
+      kind = if is_folder { "folder" } else { "file" }
+      text.add("{kind}\t{case.ends.to_radix(8)}\t{case.path.strip_prefix("t/") else "."}\n")
+    }
+
+    set_all_times("t", late)
+    main_host().run_function(() => io.sync_tree("/"))
+
+    simulate(() => _ = run_command(ruled, input: text))
+
+    for case in Ruled.all {
+      expect (details(case.path).mode & ~(case.had | case.ends | case.lent)) == 0
+      if case.path.starts_with("t/d/") { expect details(case.name).mode == case.had }
+    }
+
+    _ = changes_by(ruled, input: text)
+    expect changes_by(ruled, input: text) == []
+    for case in Ruled.all { expect details(case.path).mode == case.ends }
   })
 }

@@ -5,7 +5,7 @@ import system
 import ./clamp { Pair }
 import ./report
 import ./times { Time }
-import ./tree { Mode, Node, Tree }
+import ./tree { Mode, Node, Tree, parent_of }
 
 pub type Action = set_mode(Mode) | set_times(modified: Time, accessed: Time)
 
@@ -15,12 +15,18 @@ pub data Replacement { node: Size, new_target: Text?, new_mode: Mode }
 
 // The parts are carried out in this order.
 pub data Plan {
-  // These are first, since nothing can be removed or replaced in a read-only folder.
+  // These two are first, since nothing can be removed or replaced in a read-only folder.
   folder_modes: List<Step> = [],
+  loans: List<Step> = [],  // of write permission, to the owners of folders that are to be read-only
   removes_leftover: Bool = false,
   replacements: List<Replacement> = [],
+  repayments: List<Step> = [],  // These take the loans back.
   details: List<Step> = [],
 }
+
+pub fn Plan.steps(self) -> List<Step> { @folder_modes + @loans + @repayments + @details }
+
+const owner_write = 0o200
 
 pub table Obstacle | message: Str {
   cannot_copy      | "it has a hard link outside the tree, and can't be copied"
@@ -95,7 +101,10 @@ pub fn make(
   }
 
   paired = Set.of(pairs.map(pair => pair.source) + pairs.map(pair => pair.generated))
-  plan = schedule(tree, new_times, cutoff, paired, new_targets, new_modes)
+  var plan = schedule(tree, new_times, cutoff, paired, new_targets, new_modes)
+  lent = folders_to_lend(tree, plan, new_modes)
+  plan.loans = lent.map(node => Step { node, action: :set_mode(new_modes[node] | owner_write) })
+  plan.repayments = lent.map(node => Step { node, action: :set_mode(new_modes[node]) })
   prove every i, node in tree.nodes {
     plan.after(i, node) == normalized(node, new_times[i], cutoff, new_targets.get(i), new_modes[i])
   } by {
@@ -103,6 +112,24 @@ pub fn make(
   }
 
   plan
+}
+
+// Returns the folders whose names the plan alters, but whose new modes won't let it.
+fn folders_to_lend(tree: Tree, plan: Plan, new_modes: [Mode]) -> List<Size> {
+  var written = Set<Text>()
+  if plan.removes_leftover or not plan.replacements.is_empty() { written.add("") }  // for staging
+  for replacement in plan.replacements {
+    for path in tree.nodes[replacement.node].paths { written.add(parent_of(path)) }
+  }
+
+  var lent = List<Size>()
+  for index, node in tree.nodes {
+    if node.kind is :folder and (new_modes[index] & owner_write) == 0 and written.has(node.path()) {
+      lent.push(index)
+    }
+  }
+
+  lent
 }
 
 fn schedule(
@@ -239,7 +266,7 @@ pub fn Plan.outcome(self, take tree: Tree) -> Tree {
     if replacement.new_target is some(target) { tree.nodes[replacement.node].target = target }
   }
 
-  steps = @folder_modes + @details
+  steps = @steps()
   for at, step in steps {
     invariant every i, node in nodes {
       tree.nodes[i] == after_steps(steps[..at], i, after_replacements(@replacements, i, node))

@@ -3,7 +3,11 @@ part of plan
 
 // The node at position `i` as the plan leaves it, if each part is carried out in its order.
 pub spec fn Plan.after(self, i: Int, node: Node) -> Node {
-  after_steps(@folder_modes + @details, i, after_replacements(@replacements, i, node))
+  after_steps(
+    @folder_modes + @loans + @repayments + @details,
+    i,
+    after_replacements(@replacements, i, node),
+  )
 }
 
 spec fn after_replacements(replacements: [Replacement], i: Int, node: Node) -> Node {

@@ -1,6 +1,6 @@
 // What the program prints. Fields are separated by tabs.
 import system
-import ./plan { Action, Plan }
+import ./plan { Plan }
 import ./times { Time }
 import ./tree { Mode, Node, Tree, staging_name }
 
@@ -42,8 +42,19 @@ pub fn changes(tree: Tree, done: Plan, failed: Size? = none) -> Text {
     )
   }
 
-  for step in done.folder_modes + done.details {
-    by_node[step.node].append(changes_of(tree.nodes[step.node], step.action))
+  // Only a node's last mode counts, so write permission that was lent and taken back isn't listed.
+  steps = done.steps()
+  var modes = tree.nodes.map(node => node.mode)
+  for step in steps {
+    if step.action is :set_mode(mode) { modes[step.node] = mode }
+  }
+
+  for index, node in tree.nodes { by_node[index].append(mode_change(node.mode, modes[index])) }
+  for step in steps {
+    :set_times(modified, accessed) = step.action else continue
+    node = tree.nodes[step.node]
+    by_node[step.node].append(time_change("modified", node.modified, modified))
+    by_node[step.node].append(time_change("accessed", node.accessed, accessed))
   }
 
   if failed is some(node) { by_node[node].push(Change { what: "failed" }) }
@@ -63,11 +74,11 @@ pub fn changes(tree: Tree, done: Plan, failed: Size? = none) -> Text {
 
 data Change { what: Text, values: (Text, Text)? = none }
 
-fn changes_of(node: Node, action: Action) -> List<Change> {
-  match action {
-    :set_mode(mode) => [Change { what: "mode", values: (mode_text(node.mode), mode_text(mode)) }]
-    :set_times(modified, accessed) => time_change("modified", node.modified, modified)
-      + time_change("accessed", node.accessed, accessed)
+fn mode_change(from: Mode, to: Mode) -> List<Change> {
+  if from == to {
+    []
+  } else {
+    [Change { what: "mode", values: (mode_text(from), mode_text(to)) }]
   }
 }
 

@@ -13,9 +13,10 @@ pub data Rule { line: Line, kind: FileKind, mode: Mode, pattern: Pattern }
 pub data Line { list: Text, number: Int }
 
 pub table Problem  | message: Str {
-  unknown_kind     | "doesn't begin with file"
+  unknown_kind     | "doesn't begin with file or folder"
   not_three_fields | "isn't three fields with tabs between them"
   bad_mode         | "has a mode that isn't three or four octal digits"
+  closed_folder    | "has a mode that doesn't let a folder's owner read and search it"
   bad_escape       | "has a backslash that doesn't begin one of the inventory's escapes"
   matches_nothing  | "matches nothing"
 }
@@ -51,9 +52,16 @@ pub fn read_list(list: cli.FileOrDash, edit unread: List<Metadata>) -> List<Rule
 }
 
 fn parse(line: Line, fields: [[u8]]) -> Rule {
-  [kind, mode, pattern] = fields else fail Problem.not_three_fields
-  if kind != "file" { fail Problem.unknown_kind }
-  Rule { line, kind: :file, mode: parse_mode(mode), pattern: parse_pattern(pattern) }
+  [word, digits, pattern] = fields else fail Problem.not_three_fields
+  kind: FileKind = match word {
+    "file" => :file
+    "folder" => :folder
+    else => fail Problem.unknown_kind
+  }
+
+  mode = parse_mode(digits)
+  if kind is :folder and (mode & 0o500) != 0o500 { fail Problem.closed_folder }
+  Rule { line, kind, mode, pattern: parse_pattern(pattern) }
 }
 
 fn parse_mode(digits: [u8]) -> Mode {

@@ -85,6 +85,62 @@ def a_read_only_tree_is_normalized():
     assert details(stored) == own(0o444, LATE) and os.stat(stored).st_atime == LATE
 
 
+def rules(*lines):
+    with open("rules", "w") as file:
+        file.writelines(line.replace(" ", "\t") + "\n" for line in lines)
+    return "--rules", "rules"
+
+
+def folders_that_are_ruled_read_only_get_their_links_and_copies():
+    stored = share("ruled/bin/su", 0o4755)
+    make_file("ruled/lib/shadow", 0o600)
+    os.symlink(os.path.abspath("ruled/bin/su"), "ruled/lib/link")
+    folders = ["ruled", "ruled/bin", "ruled/lib"]
+    for folder in folders:
+        os.chmod(folder, 0o555)
+        os.utime(folder, (EARLY, EARLY))
+
+    options = rules("folder 555 **", "file 4755 bin/su", "file 000 lib/shadow")
+    listed = [line for line in changes_by("ruled", *options) if line.startswith("mode")]
+    assert listed == ["mode\tlib/shadow\t0600\t0000"]
+    assert changes_by("ruled", *options) == []
+    assert [details(folder) for folder in folders] == [own(0o555, EARLY)] * 3
+    assert os.readlink("ruled/lib/link") == "../bin/su"
+    assert details("ruled/bin/su") == own(0o4755) and details("ruled/lib/shadow") == own(0)
+    assert details(stored) == own(0o4755, LATE)
+    for folder in folders:
+        os.chmod(folder, 0o755)
+
+
+def a_set_id_copy_with_another_owner_or_group_is_never_put_in_place():
+    for number, owners in enumerate([(OTHER_USER, 0), (0, OTHER_USER)]):
+        for had, ruled in [(0o4755, "4755"), (0o755, "4755"), (0o2755, "2755")]:
+            tree = f"set-id-{number}-{had}"
+            stored = share(f"{tree}/su", 0o755)
+            os.chown(stored, *owners)
+            os.chmod(stored, had)
+            ended = run(tree, *rules(f"file {ruled} su"))
+            assert ended.returncode == 1 and "su: its ruled mode has a set-ID" in ended.stderr, ended
+            assert os.listdir(tree) == ["su"] and os.path.samefile(stored, f"{tree}/su")
+            assert details(stored) == (had, LATE, owners[0])
+
+
+def a_set_group_id_bit_that_linux_drops_stops_the_run():
+    make_file("dropped/wall", 0o755)
+    os.chown("dropped/wall", -1, OTHER_USER)
+    ended = run("dropped", *rules("file 2755 wall"))
+    assert ended.returncode == 1 and "won't give it its ruled mode" in ended.stderr, ended
+
+    # A copy takes the group of a set-group-ID top, though this user isn't in it.
+    stored = share("inherited/wall", 0o755)
+    for path in ["inherited", stored]:
+        os.chown(path, -1, OTHER_USER)
+        os.chmod(path, 0o2755)
+    ended = run("inherited", *rules("file 2755 wall", "folder 2755 ."))
+    assert ended.returncode == 1 and "won't give it its ruled mode" in ended.stderr, ended
+    assert os.path.samefile(stored, "inherited/wall")
+
+
 def a_leftover_is_removed_from_a_read_only_tree():
     make_file("killed/.normalize-tree-staging/0-0", 0o600)
     os.chmod("killed", 0o555)
@@ -214,6 +270,7 @@ if start("cat", "probe/unreadable").returncode == 0:
     raise SystemExit
 
 a_read_only_tree_is_normalized()
+folders_that_are_ruled_read_only_get_their_links_and_copies()
 a_leftover_is_removed_from_a_read_only_tree()
 a_folder_that_cannot_be_read_or_searched_is_refused()
 a_shared_file_that_cannot_be_read_stays_as_it_is()
@@ -225,3 +282,5 @@ if IS_ROOT:
     another_users_folder_stops_the_run_and_loses_nothing()
     whatever_stops_a_run_the_next_ends_as_if_nothing_had()
     a_stop_at_another_users_folder_leaves_hard_links_as_one_file()
+    a_set_id_copy_with_another_owner_or_group_is_never_put_in_place()
+    a_set_group_id_bit_that_linux_drops_stops_the_run()
