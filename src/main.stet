@@ -22,7 +22,7 @@ data Options {
   cutoff: Cutoff?,              // the latest time to allow, if it isn't $SOURCE_DATE_EPOCH
   pair: List<Declared>,         // keep these two in order, given by their paths in the tree
   pairs: List<cli.FileOrDash>,  // read more pairs, one on each line, with a tab between the paths
-  rules: List<cli.FileOrDash>,  // read rules that set modes, by pattern
+  rules: List<cli.FileOrDash>,  // read rules that set modes and declare pairs, by pattern
   dry_run: Bool,                // print what a run would, and alter nothing
 }
 
@@ -93,6 +93,7 @@ fn run(options: Options) -> u8 {
   site = Site.of(options.tree.path())
   rules.confirm_used(ruled, tree)
   new_modes = rules.new_modes(ruled, tree)
+  declared.append(rules.declared_pairs(ruled, tree))
 
   var warnings = List<Text>()
   found_pairs = pairs.find(site, tree, declared, edit warnings)

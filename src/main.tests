@@ -472,25 +472,32 @@ test "the last line that matches a file gives its mode, and others still count" 
   })
 }
 
-table BadLine      | text: Str             | message: Str {
-  spaces           | "file 600 d/a"        | "isn't three fields with tabs between them"
-  blank            | " "                   | "isn't three fields with tabs between them"
-  extra_field      | "file\t600\td/a\t"    | "isn't three fields with tabs between them"
-  unknown_kind     | "link\t600\td/a"      | "doesn't begin with file or folder"
-  short_mode       | "file\t60\td/a"       | "has a mode that isn't three or four octal digits"
-  long_mode        | "file\t00600\td/a"    | "has a mode that isn't three or four octal digits"
-  not_octal        | "file\t608\td/a"      | "has a mode that isn't three or four octal digits"
-  signed_mode      | "file\t+600\td/a"     | "has a mode that isn't three or four octal digits"
-  bad_escape       | "file\t600\td\\a"     | "has a backslash that doesn't begin one of the inventory's escapes"
-  no_pattern       | "file\t600\t"         | "matches nothing"
-  only_a_folder    | "file\t600\td"        | "matches nothing"
-  only_a_file      | "folder\t700\td/a"    | "matches nothing"
-  link_to_a_folder | "folder\t700\tto_d"   | "matches nothing"
-  unsearchable     | "folder\t655\td"      | "has a mode that doesn't let a folder's owner read and search it"
-  unreadable       | "folder\t355\td"      | "has a mode that doesn't let a folder's owner read and search it"
-  only_a_link      | "file\t600\tto_a"     | "matches nothing"
-  through_a_link   | "file\t600\tto_d/a"   | "matches nothing"
-  outside          | "file\t600\t../rules" | "matches nothing"
+table BadLine       | text: Str             | message: Str {
+  spaces            | "file 600 d/a"        | "isn't three fields with tabs between them"
+  blank             | " "                   | "isn't three fields with tabs between them"
+  extra_field       | "file\t600\td/a\t"    | "isn't three fields with tabs between them"
+  unknown_kind      | "link\t600\td/a"      | "doesn't begin with file, folder or pair"
+  short_mode        | "file\t60\td/a"       | "has a mode that isn't three or four octal digits"
+  long_mode         | "file\t00600\td/a"    | "has a mode that isn't three or four octal digits"
+  not_octal         | "file\t608\td/a"      | "has a mode that isn't three or four octal digits"
+  signed_mode       | "file\t+600\td/a"     | "has a mode that isn't three or four octal digits"
+  bad_escape        | "file\t600\td\\a"     | "has a backslash that doesn't begin one of the inventory's escapes"
+  no_pattern        | "file\t600\t"         | "matches nothing"
+  only_a_folder     | "file\t600\td"        | "matches nothing"
+  only_a_file       | "folder\t700\td/a"    | "matches nothing"
+  link_to_a_folder  | "folder\t700\tto_d"   | "matches nothing"
+  unsearchable      | "folder\t655\td"      | "has a mode that doesn't let a folder's owner read and search it"
+  unreadable        | "folder\t355\td"      | "has a mode that doesn't let a folder's owner read and search it"
+  other_wildcards   | "pair\t**/*\td/*"     | "needs the same wildcards in both patterns, and at most one * and one **"
+  no_source         | "pair\t*.c\t*.o"      | "finds no pair"
+  nothing_generated | "pair\td/*\td/*.o"    | "finds no pair"
+  same_file         | "pair\t**\t**"        | "finds no pair"
+  from_a_link       | "pair\tto_*\td/*"     | "finds no pair"
+  to_a_link         | "pair\td/*\tto_*"     | "finds no pair"
+  to_a_folder       | "pair\t*/a\t*"        | "finds no pair"
+  only_a_link       | "file\t600\tto_a"     | "matches nothing"
+  through_a_link    | "file\t600\tto_d/a"   | "matches nothing"
+  outside           | "file\t600\t../rules" | "matches nothing"
 }
 
 test "a bad rule is refused by its file and line, and nothing is altered" with scenarios {
@@ -661,5 +668,32 @@ test "whatever fails, no path gets a bit that it neither had nor is ruled to hav
     _ = changes_by(ruled, input: text)
     expect changes_by(ruled, input: text) == []
     for case in Ruled.all { expect details(case.path).mode == case.ends }
+  })
+}
+
+test "the pairs that rules find join the others, under all their rules" with scenarios {
+  with_tree(() => {
+    built_in_order(["a.y", "a.c", "a.o", "lone.c", "stale.o", "stale.c"])
+    twice = "pair\t*.c\t*.o\npair\t**/*.c\t**/*.o\n"
+    expect run_command("{ruled} --pair a.o a.c", input: twice)
+      == refusal("a.o: the pairs say that it's generated from itself")
+
+    ended = run_command("{ruled} --pair a.y a.c", input: twice)
+    expect ended.exit_code == 0
+    expect ended.stderr
+      == "normalize-tree: warning: stale.o: this is older than its source stale.c, and stays so\n"
+
+    expect ["a.y", "a.c", "a.o", "lone.c", "stale.o", "stale.c"].map(seconds_before_cutoff)
+      == [2, 1, 0, 0, 1, 0]
+  })
+}
+
+test "the first line that finds nothing is the one that's named" with scenarios {
+  with_tree(() => {
+    expect run_command(ruled, input: "pair\ta\tb\nfile\t600\ta\n")
+      == refusal("standard input: line 1 finds no pair")
+
+    expect run_command(ruled, input: "file\t600\ta\npair\ta\tb\n")
+      == refusal("standard input: line 1 matches nothing")
   })
 }

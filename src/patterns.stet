@@ -96,3 +96,40 @@ fn Name.matches(self, name: Str) -> Bool {
 fn Name.between_ends(self, name: Str) -> Str? {
   (try name.strip_prefix(@pieces[0])).strip_suffix(@pieces[@pieces.size - 1])
 }
+
+// Whether each path that this matches leads to just one path of `generated`'s form.
+pub fn Pattern.can_fill(self, generated: Pattern) -> Bool {
+  @runs.size <= 2
+    and @star_count() <= 1
+    and generated.runs.size == @runs.size
+    and generated.star_count() == @star_count()
+}
+
+fn Pattern.star_count(self) -> Int { @runs.sum(run => run.sum(name => name.pieces.size - 1)) }
+
+// Returns `generated` with what this pattern's wildcards matched, or none if it doesn't match.
+// Only for patterns that `can_fill` accepts.
+pub fn Pattern.fill(self, generated: Pattern, names: [Str]) -> Text? {
+  if not @matches(names) { return none }
+
+  last = @runs[@runs.size - 1]
+  end = names.size - last.size
+  star = star_in(@runs[0], names) else star_in(last, names[end..])
+
+  var filled = List<Text>()
+  for at, run in generated.runs {
+    if at > 0 {
+      for name in names[@runs[0].size..end] { filled.push(name) }
+    }
+
+    for name in run { filled.push(name.pieces.join(star else "")) }
+  }
+
+  filled.join("/")
+}
+
+// Returns what the run's `*` matched, if it has one. The run has to fit the start of `names`.
+fn star_in(run: [Name], names: [Str]) -> Str? {
+  at = try run.find_where(name => name.pieces.size > 1)
+  run[at].between_ends(names[at])
+}

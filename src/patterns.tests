@@ -1,6 +1,6 @@
-fn is_match(pattern: Str, path: Str) -> Bool {
-  (parse(pattern) else panic("{pattern} is malformed")).matches(names_of(path))
-}
+fn parsed(text: Str) -> Pattern { parse(text) else panic("{text} is malformed") }
+
+fn is_match(pattern: Str, path: Str) -> Bool { parsed(pattern).matches(names_of(path)) }
 
 test is_match {
   "bin/su", "bin/su"         => true
@@ -47,6 +47,37 @@ test "a backslash has to begin an escape" {
 test "many wildcards don't make a match slow" {
   expect not is_match("**/a/".repeat(40) + "b/**", "a/".repeat(200) + "a")
   expect not is_match("*a".repeat(40) + "*b*", "a".repeat(250))
+}
+
+fn can_pair(source: Str, generated: Str) -> Bool { parsed(source).can_fill(parsed(generated)) }
+
+test can_pair {
+  "a", "b"             => true
+  "**/*.py", "*/**"    => true
+  `*\x2a`, "*"         => true
+  "*", "b"             => false
+  "a", "*"             => false
+  "*", "**"            => false
+  "**/*", "*"          => false
+  "*", "*/*"           => false
+  "*/*", "*/*"         => false
+  "a**", "b**"         => false
+  "**/a/**", "**/b/**" => false
+}
+
+fn filled(source: Str, generated: Str, path: Str) -> Text? {
+  parsed(source).fill(parsed(generated), names_of(path))
+}
+
+test filled {
+  "**/*.py", "**/cache/*.pyc", "a.py"         => "cache/a.pyc"
+  "**/*.py", "**/cache/*.pyc", "x/y/a.py.py"  => "x/y/cache/a.py.pyc"
+  "**/*.py", "**/cache/*.pyc", "x/.py"        => "x/cache/.pyc"
+  "**/*.py", "**/cache/*.pyc", "x/a.c"        => none
+  "src/lib*/**/a", "**/*.o", "src/libz/x/y/a" => "x/y/z.o"
+  "src/**", "out/**", "src"                   => "out"
+  "*.c", `*\x2a`, "**.c"                      => "***"
+  "a", "b", "a"                               => "b"
 }
 
 // These two try every way to match, straight from the ticket's words.

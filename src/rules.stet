@@ -4,20 +4,27 @@ import system { FileKind }
 import unix { Metadata }
 import ./lists
 import ./modes
+import ./pairs { Declared }
 import ./patterns { Pattern, names_of }
 import ./report
 import ./tree { Mode, Node, Tree }
 
-pub data Rule { line: Line, kind: FileKind, mode: Mode, pattern: Pattern }
+pub data Rule { line: Line, effect: Effect }
+
+pub type Effect =
+  | set_mode(kind: FileKind, mode: Mode, pattern: Pattern)
+  | pair(source: Pattern, generated: Pattern)
 
 pub data Line { list: Text, number: Int }
 
 pub table Problem  | message: Str {
-  unknown_kind     | "doesn't begin with file or folder"
+  unknown_kind     | "doesn't begin with file, folder or pair"
   not_three_fields | "isn't three fields with tabs between them"
   bad_mode         | "has a mode that isn't three or four octal digits"
   closed_folder    | "has a mode that doesn't let a folder's owner read and search it"
   bad_escape       | "has a backslash that doesn't begin one of the inventory's escapes"
+  bad_wildcards    | "needs the same wildcards in both patterns, and at most one * and one **"
+  finds_no_pair    | "finds no pair"
   matches_nothing  | "matches nothing"
 }
 
@@ -45,23 +52,30 @@ pub fn read_list(list: cli.FileOrDash, edit unread: List<Metadata>) -> List<Rule
   var rules = List<Rule>()
   lists.each_line(list, edit unread, (number, fields) => {
     line = Line { list: name, number }
-    rules.push(parse(line, fields) catch problem { fail BadRule { line, problem } })
+    effect = parse(fields) catch problem { fail BadRule { line, problem } }
+    rules.push(Rule { line, effect })
   })
 
   rules
 }
 
-fn parse(line: Line, fields: [[u8]]) -> Rule {
-  [word, digits, pattern] = fields else fail Problem.not_three_fields
-  kind: FileKind = match word {
-    "file" => :file
-    "folder" => :folder
+fn parse(fields: [[u8]]) -> Effect {
+  [word, first, second] = fields else fail Problem.not_three_fields
+  match word {
+    "file" => :set_mode(:file, parse_mode(first), parse_pattern(second))
+    "folder" => {
+      mode = parse_mode(first)
+      if (mode & 0o500) != 0o500 { fail Problem.closed_folder }
+      :set_mode(:folder, mode, parse_pattern(second))
+    }
+    "pair" => {
+      source = parse_pattern(first)
+      generated = parse_pattern(second)
+      if not source.can_fill(generated) { fail Problem.bad_wildcards }
+      :pair(source, generated)
+    }
     else => fail Problem.unknown_kind
   }
-
-  mode = parse_mode(digits)
-  if kind is :folder and (mode & 0o500) != 0o500 { fail Problem.closed_folder }
-  Rule { line, kind, mode, pattern: parse_pattern(pattern) }
 }
 
 fn parse_mode(digits: [u8]) -> Mode {
@@ -77,14 +91,44 @@ pub fn confirm_used(rules: [Rule], tree: Tree) {
   for path, index in tree.by_path {
     if unused.is_empty() { return }
     names = names_of(path)
-    unused.retain(rule => not rule.matches(tree.nodes[index].kind, names))
+    unused.retain(
+      rule => rule.mode_for(tree.nodes[index].kind, names) is none
+        and rule.generated_from(tree, index, names) is none
+    )
   }
 
-  if unused.first() is some(rule) { fail BadRule { line: rule.line, problem: :matches_nothing } }
+  rule = unused.first() else return
+  fail BadRule {
+    line: rule.line,
+    problem: if rule.effect is :pair(_, _) { :finds_no_pair } else { :matches_nothing },
+  }
 }
 
-fn Rule.matches(self, kind: FileKind, names: [Str]) -> Bool {
-  @kind == kind and @pattern.matches(names)
+fn Rule.mode_for(self, kind: FileKind, names: [Str]) -> Mode? {
+  :set_mode(ruled_kind, mode, pattern) = @effect else return none
+  if ruled_kind == kind and pattern.matches(names) { mode } else { none }
+}
+
+// Returns the path that this pairs with the node at `index`, when that goes by these names.
+fn Rule.generated_from(self, tree: Tree, index: Size, names: [Str]) -> Text? {
+  :pair(source, generated) = @effect else return none
+  if tree.nodes[index].kind is not :file { return none }
+  path = try source.fill(generated, names)
+  other = try tree.by_path.get(path)
+  if other != index and tree.nodes[other].kind is :file { path } else { none }
+}
+
+// Returns each pair that the rules find, once.
+pub fn declared_pairs(rules: [Rule], tree: Tree) -> List<Declared> {
+  var declared = Set<Declared>()
+  for path, index in tree.by_path {
+    names = names_of(path)
+    for rule in rules {
+      if rule.generated_from(tree, index, names) is some(other) { declared.add((path, other)) }
+    }
+  }
+
+  declared.keys()
 }
 
 // Returns the mode that each node is to end with.
@@ -107,6 +151,9 @@ pub fn new_modes(rules: [Rule], tree: Tree) -> List<Mode> {
 
 fn mode_at(rules: [Rule], node: Node, path: Str) -> Mode {
   names = names_of(path)
-  rules.last_where(rule => rule.matches(node.kind, names))?.mode
-    else modes.standard(node.kind, node.mode)
+  for rule in reverse rules {
+    if rule.mode_for(node.kind, names) is some(mode) { return mode }
+  }
+
+  modes.standard(node.kind, node.mode)
 }
