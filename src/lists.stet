@@ -4,6 +4,8 @@ import file_details
 import io
 import unix { Metadata }
 import ./locate
+import ./output
+import ./tree { Identity }
 
 // Passes on each line's number and its fields, which tabs separate. It leaves out empty lines and
 // those that begin with #. `unread` gets the list and the links to it, as they were before.
@@ -18,6 +20,14 @@ pub fn each_line<E>(
     if line.is_empty() or line.starts_with("#") { return }
     handle(line_number, line.split('\t').list())
   })
+}
+
+// A name such as /dev/stdin counts too. A device doesn't, since /dev/null can be read twice.
+pub fn is_stdin(list: cli.FileOrDash, edit unread: List<Metadata>) -> Bool {
+  path = list.path() else return true
+  unread.append(locate.links_on_the_way(list.text()))  // Looking at the file reads them too.
+  named = file_details.metadata(path, follow: true) else return false
+  named.kind is not :char_device and output.identity_at("/proc/self/fd/0") == Identity.of(named)
 }
 
 fn open(list: cli.FileOrDash, edit unread: List<Metadata>) -> io.Reader {

@@ -8,6 +8,7 @@ import unix { Metadata }
 import ./apply
 import ./cutoff { Cutoff }
 import ./links
+import ./lists
 import ./locate { Site }
 import ./output
 import ./pairs { Declared }
@@ -47,6 +48,15 @@ fn cutoff_from_environment() -> Cutoff {
   cutoff.parse(text) else fail error.other("SOURCE_DATE_EPOCH has to be whole seconds since 1970")
 }
 
+// Whichever option read standard input first would leave nothing for the next.
+fn confirm_one_reader(options: Options, edit unread: List<Metadata>) {
+  readers = options.rules.count(list => lists.is_stdin(list, edit unread))
+  if readers > 1
+      or (readers == 1 and options.pairs.any(list => lists.is_stdin(list, edit unread))) {
+    fail error.other("--rules can't read standard input if another option does")
+  }
+}
+
 // It only fails before it has altered anything. From then on, it returns an exit code.
 fn run(options: Options) -> u8 {
   claim if options.dry_run or fails { apply.carry_out never called }
@@ -80,7 +90,9 @@ fn run(options: Options) -> u8 {
   ]
 
   latest = (options.cutoff else cutoff_from_environment()).time()
-  var declared = copy options.pair, unread = List<Metadata>()
+  var unread = List<Metadata>()
+  confirm_one_reader(options, edit unread)
+  var declared = copy options.pair
   for list in options.pairs { declared.append(pairs.read_list(list, edit unread)) }
   var ruled = List<Rule>()
   for list in options.rules { ruled.append(rules.read_list(list, edit unread)) }

@@ -697,3 +697,10 @@ test "the first line that finds nothing is the one that's named" with scenarios 
       == refusal("standard input: line 1 matches nothing")
   })
 }
+
+test "rules can't share standard input with another option" with scenarios {
+  with_tree(() => {
+    expect run_command(each("{ruled} --rules -", "{ruled} --pairs -", "/t --pairs - --rules -"))
+      == refusal("--rules can't read standard input if another option does")
+  })
+}

@@ -22,7 +22,7 @@ pub fn confirm_outside(tree: Tree) {
 }
 
 // It's none if the stream is closed, or this user has no /proc.
-fn identity_at(stream: Path) -> Identity? {
+pub fn identity_at(stream: Path) -> Identity? {
   found = file_details.metadata(stream, follow: true) catch io.Error { reason: :denied, .. } {
     none
   }

@@ -1,5 +1,5 @@
 #!/usr/bin/env python3
-# Tests what only a real disk shows of reading a list of pairs: redirection, and access times.
+# Tests what only a real disk shows of reading a list of pairs or rules: redirection, and access times.
 import itertools
 import os
 import subprocess
@@ -61,3 +61,26 @@ for number, routes in enumerate(itertools.product(ROUTES, repeat=2)):
     assert ended.returncode == 0 and ended.stdout.endswith("\nChanges\n"), (routes, ended.stdout)
     for entry in ENTRIES:
         assert os.lstat(f"{number}/tree/{entry}").st_atime == 5, (routes, entry)
+
+# A list of rules in the tree keeps its access time too, by any route.
+for number, route in enumerate(ROUTES):
+    os.mkdir(f"rules{number}")
+    script = f'{TIDY} "$PROGRAM" tree --cutoff 100 --rules "{route}"'
+    ended = subprocess.run(script, shell=True, cwd=f"rules{number}", capture_output=True, text=True)
+    assert ended.returncode == 0 and ended.stdout.endswith("\nChanges\n"), (route, ended)
+    for entry in ENTRIES:
+        assert os.lstat(f"rules{number}/tree/{entry}").st_atime == 5, (route, entry)
+
+# The first option to read a pipe would leave nothing for the second, whatever it calls it.
+for script, exit_code in [
+    ("echo | RUN --rules - --pairs /dev/stdin", 2),
+    ("echo | RUN --rules /dev/fd/0 --pairs -", 2),
+    ("RUN --rules - --rules /dev/stdin < empty", 2),
+    ("echo | RUN --rules - --pairs list", 0),
+    ("echo | RUN --rules empty --pairs - --pairs -", 0),
+    ("RUN --rules /dev/null --pairs /dev/null < /dev/null", 0),
+]:
+    script = script.replace("RUN", '"$PROGRAM" late --cutoff 100')
+    ended = subprocess.run(script, shell=True, capture_output=True, text=True)
+    assert ended.returncode == exit_code, ended
+    assert ("standard input" in ended.stderr) == (exit_code == 2), ended
