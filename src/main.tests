@@ -704,3 +704,122 @@ test "rules can't share standard input with another option" with scenarios {
       == refusal("--rules can't read standard input if another option does")
   })
 }
+
+// A staged root, with each path's size if it's a file, and its mode under two sets of rules.
+table Staged | path: Str                 | size: Int? | deliberate: Str | sealed: Str {
+  top        | "."                       | none       | "0755"          | "0555"
+  caches     | "__pycache__"             | none       | "0755"          | "0750"
+  app_cache  | "__pycache__/app.pyc"     | 2          | "0644"          | "0644"
+  app        | "app.py"                  | 2          | "0644"          | "0644"
+  bin        | "bin"                     | none       | "0755"          | "0750"
+  su         | "bin/su"                  | 3          | "4755"          | "0755"
+  etc        | "etc"                     | none       | "0755"          | "0750"
+  motd       | "etc/motd"                | 3          | "0644"          | "0640"
+  ssl        | "etc/ssl"                 | none       | "0700"          | "0555"
+  old_key    | "etc/ssl/.old.key"        | 4          | "0600"          | "0644"
+  host_key   | "etc/ssl/host.key"        | 4          | "0600"          | "0644"
+  public_key | "etc/ssl/public.key"      | 4          | "0644"          | "0644"
+  lib        | "lib"                     | none       | "0755"          | "0750"
+  x          | "lib/x"                   | none       | "0755"          | "0555"
+  x_caches   | "lib/x/__pycache__"       | none       | "0755"          | "0555"
+  m_cache    | "lib/x/__pycache__/m.pyc" | 2          | "0644"          | "0644"
+  lone       | "lib/x/lone.py"           | 2          | "0644"          | "0644"
+  m          | "lib/x/m.py"              | 2          | "0644"          | "0644"
+  tmp        | "tmp"                     | none       | "1777"          | "0750"
+  star       | "tmp/a*"                  | 0          | "0444"          | "0644"
+  ab         | "tmp/ab"                  | 0          | "0644"          | "0644"
+}
+
+fn staged_report(
+  mode: fn(Staged) -> Text,
+  time: fn(Staged) -> Text,
+  changes: fn(Staged) -> Text,
+) -> CommandResult {
+  inventory = Staged.all.map(entry => if entry.size is some(size) {
+    "file\t{mode(entry)}\t{time(entry)}\t{size}\t{entry.path}\n"
+  } else {
+    "folder\t{mode(entry)}\t{time(entry)}\t-\t{entry.path}\n"
+  })
+
+  CommandResult {
+    stdout: "Inventory\n{inventory.join("")}\nChanges\n{Staged.all.map(changes).join("")}",
+  }
+}
+
+fn mode_line(entry: Staged, from: Str, to: Str) -> Text {
+  if from == to { "" } else { "mode\t{entry.path}\t{from}\t{to}\n" }
+}
+
+fn paired_time(entry: Staged) -> Text {
+  match entry {
+    :motd => "2023-11-14T22:13:08Z"
+    :app | :m => "2023-11-14T22:13:09Z"
+    else => "2023-11-14T22:13:10Z"
+  }
+}
+
+test "a staged root gets its deliberate modes and its pairs from rules" with scenarios {
+  with_tree(() => {
+    for entry in Staged.all[1..] {
+      path = "t/{entry.path}"
+      if entry.size is some(size) { file(path, "x".repeat(size)) } else { folder(path) }
+    }
+
+    file(
+      "modes.txt",
+      """
+        # Deliberate modes
+        file\t4755\tbin/su
+        folder\t1777\ttmp
+
+        file\t600\t**/*.key
+        folder\t0700\tetc/ssl/**
+        file\t444\ttmp/a\\x2a
+        """,
+    )
+
+    file("late.txt", "file\t644\tetc/*/public.key\n")
+    _ = changes_by("/t")
+
+    with_modes = "/t --rules /modes.txt --rules /late.txt"
+    at_cutoff = "2023-11-14T22:13:20Z"
+    expect run_command(with_modes) == staged_report(
+      entry => entry.deliberate,
+      _ => at_cutoff,
+      entry => mode_line(entry, if entry.size is none { "0755" } else { "0644" }, entry.deliberate),
+    )
+
+    expect run_command(with_modes)
+      == staged_report(entry => entry.deliberate, _ => at_cutoff, _ => "")
+
+    expect run_command(
+      "{with_modes} --cutoff 1699999990 --rules - --pair etc/motd app.py",
+      input: "pair\t**/*.py\t**/__pycache__/*.pyc\n",
+    )
+      == staged_report(
+        entry => entry.deliberate,
+        paired_time,
+        entry => "modified\t{entry.path}\t{at_cutoff}\t{paired_time(entry)}\n"
+          + "accessed\t{entry.path}\t{at_cutoff}\t2023-11-14T22:13:10Z\n",
+      )
+
+    expect run_command(
+      "{ruled} --cutoff 1699999990 --dry-run",
+      input: "folder\t555\t**\nfolder\t750\t*\nfile\t640\tetc/*\n",
+    )
+      == staged_report(
+        entry => entry.sealed,
+        paired_time,
+        entry => mode_line(entry, entry.deliberate, entry.sealed),
+      )
+
+    expect run_command(ruled, input: "# Keys\nfile\t600\tetc/ssl/*.key\nfile\t600\tetc/ssl\n")
+      == refusal("standard input: line 3 matches nothing")
+
+    expect run_command(ruled, input: "folder\t644\tetc\n")
+      == refusal("standard input: line 1 {BadLine.unsearchable.message}")
+
+    expect run_command(ruled, input: "file\t4755\tbin/su\npair\t**/*.py\t__pycache__/*.pyc\n")
+      == refusal("standard input: line 2 {BadLine.other_wildcards.message}")
+  })
+}
