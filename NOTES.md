@@ -43,6 +43,6 @@ The owner has accepted these exceptions. Rules 1, 4 and 7 don't hold for the acc
 - A pair line's wildcards may come in another order in GENERATED. Its paths aren't followed through links, though a single pair's are.
 - Of several bad lines, the first malformed one is reported, or else the first that finds nothing.
 - A list that names standard input's own pipe or file, as /dev/stdin does, counts as reading standard input.
-- Write permission is only lent to the folders that get a new link or copy, and to the top. It's taken back once those are in place. A run that stops before then leaves it lent, and lists the mode that the folder now has, if that isn't the one it had.
+- Write permission is only lent to the folders that get a new link or copy, and to the top. A folder that's ruled sticky and writable by all, such as 1777, is kept from others' writes while a hard-linked file in it is altered. Both get their ruled modes at the end. A run that stops before then lists the mode that such a folder now has, if that isn't the one it had.
 - On a disk that can't be synced whole, a file that this user can't read isn't synced. If it's in a pair, the run stops before it moves a paired file.
 - A run stops if the system won't keep a ruled mode, as when a user without privileges asks for set-group-ID on a file of a group that they aren't in.

@@ -40,15 +40,20 @@ pub fn carry_out(
   // Its copies are all in place before any file's mode or time is set.
   claim before Run.take_steps(_, _, steps, _, _) {
     steps == plan.folder_modes
-      or steps == plan.loans
-      or ((steps == plan.repayments or steps == plan.details)
+      or steps == plan.interim_modes
+      or ((steps == plan.final_modes or steps == plan.details)
         and (plan.replacements.is_empty() or Run.replace_all returned _))
   }
 
   sockets.receive_signals([:int, :term, :hup], signals => {
     run = Run { top, signals, pairs }
     run.take_steps(tree, plan.folder_modes, edit progress.done.folder_modes, edit progress.altering)
-    run.take_steps(tree, plan.loans, edit progress.done.loans, edit progress.altering)
+    run.take_steps(
+      tree,
+      plan.interim_modes,
+      edit progress.done.interim_modes,
+      edit progress.altering,
+    )
     if plan.removes_leftover {
       staging.remove(top)
       progress.done.removes_leftover = true
@@ -63,8 +68,8 @@ pub fn carry_out(
       staging.remove(top)
     }
 
-    run.take_steps(tree, plan.repayments, edit progress.done.repayments, edit progress.altering)
     run.take_steps(tree, plan.details, edit progress.done.details, edit progress.altering)
+    run.take_steps(tree, plan.final_modes, edit progress.done.final_modes, edit progress.altering)
 
     // Even a run with nothing to do syncs, since an earlier one may have been killed before it did.
     sync(top, tree, [])

@@ -59,3 +59,24 @@ test of_copy {
   0o7750, 0o2755 => 0o2750
   0o600, 0o4755  => 0o600
 }
+
+// The mode of a folder while a run gives it new names, or alters hard-linked files in it.
+pub fn interim(new_mode: Mode, gets_names: Bool, holds_hard_links: Bool) -> Mode {
+  // Nothing is ever lent but the owner's write permission.
+  claim (result | new_mode | 0o200) == (new_mode | 0o200)
+  claim if gets_names { (result & 0o200) != 0 }
+
+  mode = if gets_names { new_mode | 0o200 } else { new_mode }
+
+  // Stet won't alter a hard-linked file in a sticky folder that everyone can write, such as /tmp,
+  // since anyone could have planted it. So that's kept from others until the work is done.
+  if holds_hard_links and (mode & 0o1002) == 0o1002 { mode & 0o7775 } else { mode }
+}
+
+test interim {
+  0o555, true, false  => 0o755
+  0o555, false, true  => 0o555
+  0o1777, true, false => 0o1777
+  0o1777, false, true => 0o1775
+  0o777, true, true   => 0o777
+}

@@ -3,6 +3,7 @@ part plan_terms
 
 import system
 import ./clamp { Pair }
+import ./modes
 import ./report
 import ./times { Time }
 import ./tree { Mode, Node, Tree, parent_of }
@@ -17,16 +18,14 @@ pub data Replacement { node: Size, new_target: Text?, new_mode: Mode }
 pub data Plan {
   // These two are first, since nothing can be removed or replaced in a read-only folder.
   folder_modes: List<Step> = [],
-  loans: List<Step> = [],  // of write permission, to the owners of folders that are to be read-only
+  interim_modes: List<Step> = [],  // for the folders whose new modes would get in the way
   removes_leftover: Bool = false,
   replacements: List<Replacement> = [],
-  repayments: List<Step> = [],  // These take the loans back.
   details: List<Step> = [],
+  final_modes: List<Step> = [],  // These give those folders their new modes again.
 }
 
-pub fn Plan.steps(self) -> List<Step> { @folder_modes + @loans + @repayments + @details }
-
-const owner_write = 0o200
+pub fn Plan.steps(self) -> List<Step> { @folder_modes + @interim_modes + @details + @final_modes }
 
 pub table Obstacle | message: Str {
   cannot_copy      | "it has a hard link outside the tree, and can't be copied"
@@ -102,9 +101,12 @@ pub fn make(
 
   paired = Set.of(pairs.map(pair => pair.source) + pairs.map(pair => pair.generated))
   var plan = schedule(tree, new_times, cutoff, paired, new_targets, new_modes)
-  lent = folders_to_lend(tree, plan, new_modes)
-  plan.loans = lent.map(node => Step { node, action: :set_mode(new_modes[node] | owner_write) })
-  plan.repayments = lent.map(node => Step { node, action: :set_mode(new_modes[node]) })
+  plan.interim_modes = interim_steps(tree, plan, new_modes)
+  plan.final_modes = plan.interim_modes.map(step => Step {
+    node: step.node,
+    action: :set_mode(new_modes[step.node]),
+  })
+
   prove every i, node in tree.nodes {
     plan.after(i, node) == normalized(node, new_times[i], cutoff, new_targets.get(i), new_modes[i])
   } by {
@@ -114,22 +116,29 @@ pub fn make(
   plan
 }
 
-// Returns the folders whose names the plan alters, but whose new modes won't let it.
-fn folders_to_lend(tree: Tree, plan: Plan, new_modes: [Mode]) -> List<Size> {
-  var written = Set<Text>()
-  if plan.removes_leftover or not plan.replacements.is_empty() { written.add("") }  // for staging
+// Returns a step for each folder that needs another mode while the plan works inside it.
+fn interim_steps(tree: Tree, plan: Plan, new_modes: [Mode]) -> List<Step> {
+  var get_names = Set<Text>(), hold_hard_links = Set<Text>()
+  if plan.removes_leftover or not plan.replacements.is_empty() { get_names.add("") }  // for staging
   for replacement in plan.replacements {
-    for path in tree.nodes[replacement.node].paths { written.add(parent_of(path)) }
+    for path in tree.nodes[replacement.node].paths { get_names.add(parent_of(path)) }
   }
 
-  var lent = List<Size>()
+  for step in plan.details {
+    node = tree.nodes[step.node]
+    if node.kind is :folder or node.link_count == 1 { continue }
+    for path in node.paths { hold_hard_links.add(parent_of(path)) }
+  }
+
+  var steps = List<Step>()
   for index, node in tree.nodes {
-    if node.kind is :folder and (new_modes[index] & owner_write) == 0 and written.has(node.path()) {
-      lent.push(index)
-    }
+    if node.kind is not :folder { continue }
+    mode =
+      modes.interim(new_modes[index], get_names.has(node.path()), hold_hard_links.has(node.path()))
+    if mode != new_modes[index] { steps.push(Step { node: index, action: :set_mode(mode) }) }
   }
 
-  lent
+  steps
 }
 
 fn schedule(

@@ -4,7 +4,7 @@ part of plan
 // The node at position `i` as the plan leaves it, if each part is carried out in its order.
 pub spec fn Plan.after(self, i: Int, node: Node) -> Node {
   after_steps(
-    @folder_modes + @loans + @repayments + @details,
+    @folder_modes + @interim_modes + @details + @final_modes,
     i,
     after_replacements(@replacements, i, node),
   )

@@ -9,8 +9,8 @@ import subprocess
 CUTOFF = 1_700_000_000
 
 
-def run(tree, **options):
-    command = [os.environ["PROGRAM"], tree, "--cutoff", str(CUTOFF)]
+def run(tree, *arguments, **options):
+    command = [os.environ["PROGRAM"], tree, "--cutoff", str(CUTOFF), *arguments]
     return subprocess.run(command, capture_output=True, text=True, **options)
 
 
@@ -93,3 +93,18 @@ os.link("outside.sock", "sockets/inside.sock")
 ended = run("sockets")
 assert ended.returncode == 2 and "inside.sock: it has a hard link outside" in ended.stderr, ended
 assert os.stat("sockets").st_mode & 0o777 == 0o700
+
+# Root can alter another user's files in a folder that's ruled like /tmp.
+if os.getuid() == 0:
+    os.makedirs("root/tmp")
+    open("root/tmp/own", "w").close()
+    os.symlink("./own", "root/tmp/link")
+    os.link("store/program", "root/tmp/program")
+    for name in ["own", "link"]:
+        os.lchown(f"root/tmp/{name}", 1234, 5678)
+    ended = run("root", "--rules", "-", input="folder\t1777\ttmp\nfile\t6555\ttmp/*\n")
+    assert ended.returncode == 0 and os.readlink("root/tmp/link") == "own", ended
+    for name in ["own", "program"]:
+        _, mode, _, user, group, _ = details(f"root/tmp/{name}")
+        assert (mode & 0o7777, user, group) == (0o6555, 1234, 5678), name
+    assert os.stat("store/program").st_mode & 0o7777 == 0o4555

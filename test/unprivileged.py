@@ -112,6 +112,22 @@ def folders_that_are_ruled_read_only_get_their_links_and_copies():
         os.chmod(folder, 0o755)
 
 
+def hard_links_are_altered_in_a_folder_that_is_ruled_like_tmp():
+    share("open/tmp/shared", 0o600)
+    make_file("open/tmp/one", 0o600)
+    os.link("open/tmp/one", "open/two")
+    os.symlink("./one", "open/tmp/link")
+    os.link("open/tmp/link", "store/open-link", follow_symlinks=False)
+    for folder in ["open", "open/tmp"]:
+        os.chmod(folder, 0o1777)
+
+    options = rules("folder 1777 **")
+    assert not any("1777" in line for line in changes_by("open", *options))
+    assert details("open") == details("open/tmp") == own(0o1777)
+    assert details("open/tmp/shared") == details("open/tmp/one") == own(0o644)
+    assert changes_by("open", *options) == [] and os.readlink("open/tmp/link") == "one"
+
+
 def a_set_id_copy_with_another_owner_or_group_is_never_put_in_place():
     for number, owners in enumerate([(OTHER_USER, 0), (0, OTHER_USER)]):
         for had, ruled in [(0o4755, "4755"), (0o755, "4755"), (0o2755, "2755")]:
@@ -271,6 +287,7 @@ if start("cat", "probe/unreadable").returncode == 0:
 
 a_read_only_tree_is_normalized()
 folders_that_are_ruled_read_only_get_their_links_and_copies()
+hard_links_are_altered_in_a_folder_that_is_ruled_like_tmp()
 a_leftover_is_removed_from_a_read_only_tree()
 a_folder_that_cannot_be_read_or_searched_is_refused()
 a_shared_file_that_cannot_be_read_stays_as_it_is()
