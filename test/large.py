@@ -1,14 +1,15 @@
 #!/usr/bin/env python3
-# Runs a wide tree whose files are all shared, and one that's deeper than a path can be long.
+# Runs a wide tree whose files are all shared, a hundred rules on 100,000 entries, and a tree that's
+# deeper than a path can be long.
 import os
 import subprocess
 
 CUTOFF = 1_700_000_000
 
 
-def normalize(tree, pairs=""):
-    command = [os.environ["PROGRAM"], tree, "--cutoff", str(CUTOFF), "--pairs", "-"]
-    ended = subprocess.run(command, input=pairs, capture_output=True, text=True)
+def normalize(tree, lines="", option="--pairs"):
+    command = [os.environ["PROGRAM"], tree, "--cutoff", str(CUTOFF), option, "-"]
+    ended = subprocess.run(command, input=lines, capture_output=True, text=True)
     assert ended.returncode == 0, ended.stderr
     return ended.stdout.split("\nChanges\n")[1].splitlines(), ended.stderr
 
@@ -29,6 +30,18 @@ assert sum(line.startswith("copied\t") for line in changes) == 20_000
 assert sum(line.startswith("target\t") for line in changes) == 10_000
 assert os.stat("wide/7/7.py").st_mtime == CUTOFF - 1 and os.stat("store/7/7.py").st_mtime > CUTOFF
 assert normalize("wide", pairs) == ([], "")
+
+for folder in range(50):
+    os.makedirs(f"ruled/usr/lib/{folder}/cache")
+    for number in range(1000):
+        os.mknod(f"ruled/usr/lib/{folder}/{number}.py")
+        os.mknod(f"ruled/usr/lib/{folder}/cache/{number}.pyc")
+rules = "".join(f"file\t440\t**/{n}/**/*.pyc\npair\t**/{n}/*.py\t**/{n}/cache/*.pyc\n" for n in range(50))
+
+changes, _ = normalize("ruled", rules, "--rules")
+assert sum(line.endswith(".pyc\t0600\t0440") for line in changes) == 50_000
+assert sum(line.startswith("modified") and line.endswith(":19Z") for line in changes) == 50_000
+assert normalize("ruled", rules, "--rules") == ([], "")
 
 # From 1,500 levels down, the relative spelling of the top is too long for a link to hold.
 top = os.path.abspath("deep")

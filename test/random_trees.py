@@ -1,10 +1,12 @@
 #!/usr/bin/env python3
 # Normalizes random trees on the real disk, and lets the kernel judge each rule. Every tree is built
-# twice, in different places and with different times, umasks and link spellings.
+# twice, in different places and with different times, umasks and link spellings. One more tree for
+# each seed gets random rules, which regular expressions judge.
 import collections
 import itertools
 import os
 import random
+import re
 import shlex
 import stat
 import subprocess
@@ -117,6 +119,75 @@ def declare(top, paths, pairs, noise):
     return [os.fsencode(line) for line in lines]
 
 
+def names_in(path):
+    return [] if path == "." else path.split("/")
+
+
+def blur(path, noise):
+    """Returns a pattern that matches `path`, with at most one * and one **."""
+    names = names_in(path)
+    if names and noise.random() < 0.7:
+        at = noise.randrange(len(names))
+        start, end = sorted(noise.randint(0, len(names[at])) for _ in range(2))
+        names[at] = noise.choice(["*", f"{names[at][:start]}*{names[at][end:]}"])
+    if noise.random() < 0.6:
+        start, end = sorted(noise.randint(0, len(names)) for _ in range(2))
+        names[start:end] = ["**"]
+    return "/".join(names) or "."
+
+
+def match(pattern, path):
+    parts = [
+        "(?P<names>(?:/[^/]+)*)" if name == "**" else "/" + name.replace("*", "(?P<star>[^/]*)")
+        for name in names_in(pattern)
+    ]
+    return re.fullmatch("".join(parts), "".join(f"/{name}" for name in names_in(path)))
+
+
+def pairs_by_rule(source, generated, found):
+    files = [path for path in found if stat.S_ISREG(found[path].st_mode)]
+    return [
+        (path, other)
+        for path, other in itertools.product(files, repeat=2)
+        if (wildcards := match(source, path))
+        and (filled := match(generated, other))
+        and wildcards.groupdict() == filled.groupdict()
+        and found[path].st_ino != found[other].st_ino
+    ]
+
+
+def make_rules(found, noise):
+    """Returns the rules' lines, the mode that each ruled path is to get, and the pairs they find."""
+    lines, modes, pairs = [], {}, []
+    kinds = {path: KIND_NAMES[stat.S_IFMT(found[path].st_mode)] for path in found}
+    files = [path for path in found if kinds[path] == "file"]
+
+    def add_mode(kind, mode, pattern):
+        lines.append(f"{kind}\t{mode:03o}\t{pattern}\n")
+        modes.update({path: mode for path in found if kinds[path] == kind and match(pattern, path)})
+
+    for path in noise.choices([path for path in found if kinds[path] in ["file", "folder"]], k=5):
+        readable = 0o400 if kinds[path] == "file" else 0o500
+        mode = noise.choice([stat.S_IMODE(found[path].st_mode), noise.randrange(0o10000)])
+        add_mode(kinds[path], mode | readable, blur(path, noise))
+
+    # Hard links have to get one mode, and the pairs mustn't form a circle.
+    for path in files:
+        if path in modes and any(modes.get(name) != modes[path] for name in names_of(found, path)):
+            for name in names_of(found, path):
+                add_mode("file", modes[path], name)
+    inodes = [details.st_ino for details in found.values()]
+    for path, other in itertools.product(files, repeat=2):
+        source, generated = blur(path, noise), blur(other, noise)
+        new = pairs_by_rule(source, generated, found)
+        if new and all(inodes.index(found[a].st_ino) < inodes.index(found[b].st_ino) for a, b in new):
+            lines.append(f"pair\t{source}\t{generated}\n")
+            pairs += new
+
+    spelling = noise.choice([NOT_UTF8, "\\xff"])
+    return [os.fsencode(line.replace(NOT_UTF8, spelling)) for line in lines], modes, pairs
+
+
 def set_times(top, paths, noise, is_twin):
     """Twins have only late modification times, which never go back from one path to the next."""
 
@@ -144,12 +215,16 @@ def hand_over(lines, way, name):
     return " ".join(shlex.join(["--pair", *pair]) for pair in pairs)
 
 
-def normalize(top, declared, noise):
+def normalize(top, declared, rules, noise):
     command = shlex.join([os.environ["PROGRAM"], top, "--cutoff", str(CUTOFF)])
     # The pairs are dealt out among several ways, and any but standard input can be used again.
     ways = noise.sample(WAYS * 2 + [noise.choice(WAYS_BY_STDIN)], noise.randint(1, 5))
     for number, way in enumerate(ways):
         command += " " + hand_over(declared[number :: len(ways)], way, f"list{number}")
+    if rules:
+        cut = noise.randrange(len(rules))
+        command += " " + hand_over(rules[:cut], "--rules FILE", "rules0")
+        command += " " + hand_over(rules[cut:], "--rules <(cat FILE)", "rules1")
     ended = subprocess.run(["bash", "-c", command], capture_output=True, encoding="utf-8")
     assert ended.returncode == 0, ended.stderr
     inventory, changes = ended.stdout.replace("\\xff", NOT_UTF8).split("\nChanges\n")
@@ -265,7 +340,7 @@ def check_links(top, old_links, new_links):
             assert now.target == was.target, path
 
 
-def check_entries(top, old, new, pairs):
+def check_entries(top, old, new, pairs, modes):
     paired = {old[path].st_ino for pair in pairs for path in pair}
     for path, now in new.items():
         was = old[path]
@@ -274,7 +349,7 @@ def check_entries(top, old, new, pairs):
         assert now.st_mtime_ns == clamped or was.st_ino in paired, path
         assert now.st_atime_ns == min(was.st_atime_ns, CUTOFF * SECOND), path
         assert stat.S_IFMT(now.st_mode) == stat.S_IFMT(was.st_mode), path
-        assert stat.S_IMODE(now.st_mode) == standard_mode(was.st_mode), path
+        assert stat.S_IMODE(now.st_mode) == modes.get(path, standard_mode(was.st_mode)), path
         assert stat.S_ISLNK(now.st_mode) or names_of(new, path) == names_of(old, path), path
         if stat.S_ISREG(now.st_mode):
             with open(f"{top}/{path}", "rb") as file:
@@ -286,7 +361,7 @@ def check_entries(top, old, new, pairs):
         assert gap * gap_before > 0 or (gap_before == 0 and gap >= 0), (source, generated)
 
 
-def check(place, shape, noise, is_twin):
+def check(place, shape, noise, is_twin, has_rules=False):
     top, paths, pairs = build(place, shape, noise, is_twin)
     old_links, outside = links_of(top, paths), names_outside(place)
     declared = declare(top, paths, pairs, noise)
@@ -294,25 +369,29 @@ def check(place, shape, noise, is_twin):
     set_times(top, paths, noise, is_twin)
     old_outside = details_outside(place, outside)
     old = {path: os.lstat(f"{top}/{path}") for path in paths}
+    rules, modes, ruled_pairs = make_rules(old, noise) if has_rules else ([], {}, [])
 
-    inventory, listed = normalize(top, declared, noise)
+    inventory, listed = normalize(top, declared, rules, noise)
     new = {path: os.lstat(f"{top}/{path}") for path in paths}
-    assert normalize(top, declared, noise) == (inventory, []), "a second run did something"
+    assert normalize(top, declared, rules, noise) == (inventory, []), "a second run did something"
     for name, details in details_outside(place, outside).items():
         assert details == old_outside[name], f"{name} is outside, and was altered"
     assert names_outside(place) == outside
 
     new_links = links_of(top, paths)
     check_links(top, old_links, new_links)
-    check_entries(top, old, new, pairs)
+    check_entries(top, old, new, pairs + ruled_pairs, modes)
     assert inventory == inventory_of(new, new_links)
     assert listed == changes_between(old, new, old_links, new_links)
+    for path in modes:
+        os.chmod(f"{top}/{path}", 0o700)  # so that the tree can be removed
     return inventory
 
 
 for seed in range(int(os.environ.get("SEEDS", 60))):
     print("seed", seed)
     check(f"{seed}/wild", random.Random(seed), random.Random(f"wild {seed}"), False)
+    check(f"{seed}/ruled", random.Random(seed), random.Random(f"ruled {seed}"), False, True)
     first = check(f"{seed}/one", random.Random(seed), random.Random(f"one {seed}"), True)
     second = check(f"{seed}/{NOT_UTF8}/other", random.Random(seed), random.Random(f"other {seed}"), True)
     assert first == second, "two builds have different inventories"
