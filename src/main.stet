@@ -72,6 +72,14 @@ fn run(options: Options) -> u8 {
         and identical(all_targets, targets))
   }
 
+  // Its modes are those that the rules give that tree, once every rule has found something there.
+  claim before plan.make(given, _, _, _, modes) {
+    (last rules.confirm_used(_, checked) returned _ and identical(checked, given))
+      and (last rules.new_modes(_, matched) returned all_modes
+        and identical(matched, given)
+        and all_modes == modes)
+  }
+
   // An inventory is only printed once the plan has been carried out, or in a dry run.
   claim before report.inventory(_) { options.dry_run or apply.carry_out returned _ }
 

@@ -66,6 +66,11 @@ pub fn interim(new_mode: Mode, gets_names: Bool, holds_hard_links: Bool) -> Mode
   claim (result | new_mode | 0o200) == (new_mode | 0o200)
   claim if gets_names { (result & 0o200) != 0 }
 
+  // Nothing is held back but others' write permission, and a folder with no such work is left
+  // alone.
+  claim (result | new_mode | 0o002) == (result | 0o002)
+  claim if not gets_names and not holds_hard_links { result == new_mode }
+
   mode = if gets_names { new_mode | 0o200 } else { new_mode }
 
   // Stet won't alter a hard-linked file in a sticky folder that everyone can write, such as /tmp,

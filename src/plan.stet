@@ -84,6 +84,13 @@ pub fn make(
     }
   }
 
+  // Wherever a run stops, no step has given a bit that the new mode lacks, but a folder's loan.
+  claim if succeeds {
+    every step in result.folder_modes + result.interim_modes + result.details + result.final_modes {
+      grants_no_more(step, tree.nodes, new_modes)
+    }
+  }
+
   // A file with hard links outside the tree gets its own copy before it's altered.
   claim if succeeds { copies_before_altering(result, tree.nodes) }
   claim if succeeds {
@@ -118,6 +125,13 @@ pub fn make(
 
 // Returns a step for each folder that needs another mode while the plan works inside it.
 fn interim_steps(tree: Tree, plan: Plan, new_modes: [Mode]) -> List<Step> {
+  claim every step in result {
+    step.node < tree.nodes.size
+      and tree.nodes[step.node].kind is :folder
+      and step.action is :set_mode(_)
+      and grants_no_more(step, tree.nodes, new_modes)
+  }
+
   var get_names = Set<Text>(), hold_hard_links = Set<Text>()
   if plan.removes_leftover or not plan.replacements.is_empty() { get_names.add("") }  // for staging
   for replacement in plan.replacements {

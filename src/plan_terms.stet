@@ -39,10 +39,19 @@ spec fn keeps_order(plan: Plan, pair: Pair, nodes: [Node]) -> Bool {
   if was > 0 { now > 0 } else if was < 0 { now < 0 } else { now >= 0 }
 }
 
-// Only folders are altered ahead of the replacements, and a file that has a name outside the tree
+spec fn grants_no_more(step: Step, nodes: [Node], new_modes: [Mode]) -> Bool {
+  :set_mode(mode) = step.action else return true
+  new_mode = new_modes[step.node]
+  mode == new_mode
+    or (nodes[step.node].kind is :folder and (mode | new_mode | 0o200) == (new_mode | 0o200))
+}
+
+// Only folders are altered outside the details, and a file that has a name outside the tree
 // is replaced before it's altered.
 spec fn copies_before_altering(plan: Plan, nodes: [Node]) -> Bool {
-  (every step in plan.folder_modes { step.node < nodes.size and nodes[step.node].kind is :folder })
+  (every step in plan.folder_modes + plan.interim_modes + plan.final_modes {
+    step.node < nodes.size and nodes[step.node].kind is :folder
+  })
     and every step in plan.details {
       step.node < nodes.size
         and (not has_name_outside(nodes[step.node]) or replaces(plan.replacements, step.node))
@@ -184,6 +193,34 @@ proof fn steps_set_details(steps: [Step], i: Int, node: Node, goal: Node) {
   if steps.size > 0 { steps_set_details(steps[..steps.size - 1], i, node, goal) }
 }
 
+proof fn steps_in_turn(first: [Step], second: [Step], i: Int, node: Node) {
+  claim after_steps(first + second, i, node) == after_steps(second, i, after_steps(first, i, node))
+
+  if second.size > 0 { steps_in_turn(first, second[..second.size - 1], i, node) }
+}
+
+proof fn mode_steps_set_only_modes(steps: [Step], i: Int, node: Node) {
+  require every step in steps { step.action is :set_mode(_) }
+
+  spec after = after_steps(steps, i, node)
+  claim after == Node { ..node, mode: after.mode }
+  claim after == node or any step in steps { step.node == i }
+
+  if steps.size > 0 { mode_steps_set_only_modes(steps[..steps.size - 1], i, node) }
+}
+
+// Each interim mode gives way to the new one at the end, and the final steps do nothing else.
+spec fn ends_interim_modes(plan: Plan, new_modes: [Mode]) -> Bool {
+  (every step in plan.interim_modes {
+    step.node < new_modes.size
+      and step.action is :set_mode(_)
+      and has_step(plan.final_modes, step.node, :set_mode(new_modes[step.node]))
+  })
+    and every step in plan.final_modes {
+      step.node < new_modes.size and step.action == :set_mode(new_modes[step.node])
+    }
+}
+
 spec fn normalized(
   node: Node,
   modified: Time,
@@ -214,25 +251,44 @@ proof fn needed_steps_normalize(
   require are_needed(plan.folder_modes, nodes, new_times, cutoff, new_modes)
   require are_needed(plan.details, nodes, new_times, cutoff, new_modes)
   require are_called_for(plan.replacements, nodes, new_targets, new_modes)
+  require ends_interim_modes(plan, new_modes)
   require plan.covers(i, nodes[i], new_times[i], cutoff, new_modes[i])
   require not new_targets.has(i) or replaces(plan.replacements, i)
 
   spec goal = normalized(nodes[i], new_times[i], cutoff, new_targets.get(i), new_modes[i])
   claim plan.after(i, nodes[i]) == goal
 
-  spec steps = plan.folder_modes + plan.details
-  spec set_mode = Action.set_mode(goal.mode)
-  spec set_times = Action.set_times(goal.modified, goal.accessed)
+  spec replaced = after_replacements(plan.replacements, i, nodes[i])
   replacements_set_target(plan.replacements, i, nodes[i], new_targets.get(i))
-  steps_set_details(steps, i, after_replacements(plan.replacements, i, nodes[i]), goal)
+
+  spec opened = after_steps(plan.folder_modes, i, replaced)
+  steps_set_details(plan.folder_modes, i, replaced, goal)
+
+  spec lent = after_steps(plan.interim_modes, i, opened)
+  mode_steps_set_only_modes(plan.interim_modes, i, opened)
+  steps_in_turn(plan.folder_modes, plan.interim_modes, i, replaced)
+
+  spec detailed = after_steps(plan.details, i, lent)
+  steps_set_details(plan.details, i, lent, goal)
+  steps_in_turn(plan.folder_modes + plan.interim_modes, plan.details, i, replaced)
+
+  steps_set_details(plan.final_modes, i, detailed, goal)
+  steps_in_turn(
+    plan.folder_modes + plan.interim_modes + plan.details,
+    plan.final_modes,
+    i,
+    replaced,
+  )
 
   // If no step sets its mode, that was right already.
+  spec set_mode = Action.set_mode(goal.mode)
   prove if is_needed(set_mode, nodes[i], new_times[i], cutoff, new_modes[i]) {
-    has_step(steps, i, set_mode)
+    plan.takes(i, set_mode)
   }
 
   // The same goes for its times.
+  spec set_times = Action.set_times(goal.modified, goal.accessed)
   prove if is_needed(set_times, nodes[i], new_times[i], cutoff, new_modes[i]) {
-    has_step(steps, i, set_times)
+    plan.takes(i, set_times)
   }
 }

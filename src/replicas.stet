@@ -11,6 +11,24 @@ import ./tree { Identity, Mode, Node }
 // Makes `name` in `into`, with the node's contents, permissions and times. A link gets `target`.
 // `new_mode` is the mode that it's to end with.
 pub fn make(top: io.Folder, node: Node, target: Str, new_mode: Mode, into: io.Folder, name: Str) {
+  // No mode that it sets has a bit that the original lacked.
+  claim before file_details.set_metadata(_, _, given) {
+    if given is some(mode) { (mode | node.mode) == node.mode }
+  }
+
+  // A copy that's to be set-ID was seen to have the original's owner and group.
+  claim if succeeds and (new_mode & 0o6000) != 0 {
+    any alter.look(_, looked_at) returned replica {
+      any file_details.metadata_in(_, path) returned found {
+        looked_at == name
+          and path == node.paths[0]
+          and found is some(original)
+          and original.user == replica.user
+          and original.group == replica.group
+      }
+    }
+  }
+
   original = file_details.metadata_in(top, node.path()) else fail top.error(node.path(), :missing)
   match node.kind {
     :file => copy_file(top, node, into, name)

@@ -133,6 +133,22 @@ pub fn declared_pairs(rules: [Rule], tree: Tree) -> List<Declared> {
 
 // Returns the mode that each node is to end with.
 pub fn new_modes(rules: [Rule], tree: Tree) -> List<Mode> {
+  // Each of a node's paths gets its own ruled mode, so no name's rule is lost to another's.
+  claim if succeeds {
+    result.size == tree.nodes.size and every i, node in tree.nodes {
+      every path in node.paths { result[i] == mode_at(rules, node, path) }
+    }
+  }
+
+  // Only a real conflict is refused.
+  claim if fails {
+    any node in tree.nodes {
+      any path in node.paths {
+        mode_at(rules, node, path) != mode_at(rules, node, node.paths[0])
+      }
+    }
+  }
+
   var chosen = List<Mode>()
   for node in tree.nodes {
     mode = mode_at(rules, node, node.path())
@@ -150,10 +166,28 @@ pub fn new_modes(rules: [Rule], tree: Tree) -> List<Mode> {
 }
 
 fn mode_at(rules: [Rule], node: Node, path: Str) -> Mode {
+  // The last line that matches wins, and with none it's the standard mode.
+  claim every k, rule in rules {
+    if is_about(rule, node, path)
+        and every j in k + 1..rules.size { not is_about(rules[j], node, path) } {
+      rule.effect is :set_mode(_, mode, _) and result == mode
+    }
+  }
+
+  claim if every rule in rules { not is_about(rule, node, path) } {
+    result == modes.standard(node.kind, node.mode)
+  }
+
   names = names_of(path)
   for rule in reverse rules {
     if rule.mode_for(node.kind, names) is some(mode) { return mode }
   }
 
   modes.standard(node.kind, node.mode)
+}
+
+spec fn is_about(rule: Rule, node: Node, path: Str) -> Bool {
+  rule.effect is :set_mode(kind, _, pattern)
+    and kind == node.kind
+    and pattern.matches(names_of(path))
 }
