@@ -197,9 +197,6 @@ fn schedule(
     invariant copies_before_altering(plan, tree.nodes)
     invariant are_needed(plan.folder_modes, tree.nodes, new_times, cutoff, new_modes)
     invariant are_needed(plan.details, tree.nodes, new_times, cutoff, new_modes)
-    invariant every i in in_order[..at] {
-      plan.covers(i, tree.nodes[i], new_times[i], cutoff, new_modes[i])
-    }
 
     invariant every i in in_order[..at] { not new_targets.has(i) or replaces(plan.replacements, i) }
 
@@ -216,7 +213,6 @@ fn schedule(
       }
 
       invariant every earlier in work.actions[..taken] { plan.takes(index, earlier) }
-      invariant is_earliest_first(plan.details, new_times)
       invariant syncs_before_moving(plan.details, tree.nodes, new_times, paired)
       invariant if synced_for is some(time) { syncs_for(plan.details, new_times, time) }
       invariant every step in plan.details { new_times[step.node] <= new_times[index] }
