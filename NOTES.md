@@ -1,8 +1,8 @@
 # Notes
 
 ## Open questions
-- **Is a backslash that begins no escape a literal one?** No, the line is refused as malformed, since the inventory never writes one and it may be a typo. Write `\\`. So is `\x2f`, since no name holds a slash. The alternative reads "nothing else is special" as covering these.
-- **Has a pair line found a pair, if all that it finds are two names of one file?** No, so it's refused, as `pair *.py *.py` should be. The alternative is to accept it and ignore them, as `--pair` does.
+- **Should a dry run with `--digests` put back the access times that its reading moves?** No, since a dry run makes no call that changes a file, and Stet can't read one without moving that time. So the accepted exception for a dry run now reaches every regular file, and the next real run copies the shared ones. The alternative is a dry run that writes those times back.
+- **Should `--digests` read another user's file, whose access time it can't put back?** Not in a real run, which is refused, since rule 1 outranks the option. If the file has a hard link outside, it's read and gets its own copy. The alternative is one more exception to rule 1.
 
 ## Rules that must always hold
 1. No time ends up later than the cutoff, or later than it was.
@@ -14,12 +14,14 @@
 7. Everything that was altered is listed, and a second run with the same rules alters nothing.
 8. Every path ends with exactly its ruled mode, or else the standard one. At no moment, even in a killed run, does it have a permission or special bit that it neither had nor is to have, apart from write permission that's lent to a folder's owner.
 9. A copy only gets a set-user-ID or set-group-ID bit if it has the original's owner and group.
+10. Each digest is that of the whole contents of the file at that path.
+11. Apart from the digests' field, the inventory is the same with `--digests` as without it.
 
 The owner has accepted these exceptions. Rules 1, 4 and 7 don't hold for the access times that README.md lists under Limits. Rule 6 doesn't hold for hard links that a kill parted, which the next run doesn't rejoin, or for the stale pairs and the links that stay, below.
 
 ## Other rules
 - The times that count are the two that Linux lets a program set: modified and accessed. So reading a normalized tree gives the next run access times to pull back.
-- A shared file's access time is put back after it's copied. That's the one write to a file that has names outside.
+- A shared file's access time is put back after it's copied or read for its digest. That's the one write to a file that has names outside.
 - A tied pair that has to move ends with the source earlier. A tie that needn't move stays.
 - A generated file that's older than its source stays older, with a warning. So two builds that wrote a pair in opposite orders differ.
 - Without a rule, set-user-ID programs and private files get the standard mode: 4755 becomes 755 and 600 becomes 644, and both are listed.
@@ -40,9 +42,14 @@ The owner has accepted these exceptions. Rules 1, 4 and 7 don't hold for the acc
 - A run stops partway at a file that this user may not alter, or a shared one that it can't read. It also stops at an attribute that it can't copy, such as a program's capabilities without privileges, or one whose name isn't UTF-8.
 - The name .normalize-tree-staging at the top is reserved for copies that aren't in place yet. The next run removes what a killed one left there, and stops if it holds anything else.
 - A pattern's `**` is two plain stars unless it's a whole name. A pattern isn't tidied, so `./bin`, `/bin` and `bin/` match nothing. A star never takes part of a character.
+- In a pattern, a backslash that begins no escape is malformed, as is `\x2f`.
+- A pair line that finds only two names of one file finds no pair.
 - A pair line's wildcards may come in another order in GENERATED. Its paths aren't followed through links, though a single pair's are.
 - Of several bad lines, the first malformed one is reported, or else the first that finds nothing.
 - A list that names standard input's own pipe or file, as /dev/stdin does, counts as reading standard input.
 - Write permission is only lent to the folders that get a new link or copy, and to the top. A folder that's ruled sticky and writable by all, such as 1777, is kept from others' writes while a hard-linked file in it is altered. Both get their ruled modes at the end. A run that stops before then lists the mode that such a folder now has, if that isn't the one it had.
 - On a disk that can't be synced whole, a file that this user can't read isn't synced. If it's in a pair, the run stops before it moves a paired file.
 - A run stops if the system won't keep a ruled mode, as when a user without privileges asks for set-group-ID on a file of a group that they aren't in.
+- Digests are read before anything is altered, so a file that a rule closes has one. A file that's closed to its owner is read at the end, if its new mode opens it and it has no hard link outside. Any other file that can't be read gets the run refused, as any at all does in a dry run. Read permission is never lent.
+- A shared file isn't copied for its digest's sake, unless reading it moved an access time that this user can't put back.
+- A file has no digest if it was replaced or resized since the scan, or is written while it's read.
