@@ -5,6 +5,7 @@ import unix { FileControl, SignalKind }
 import ./alter
 import ./bookmark { Bookmark }
 import ./clamp { Pair }
+import ./digests { Digests }
 import ./plan { Action, Plan, Replacement, Step }
 import ./staging { Staging }
 import ./tree { Node, Tree }
@@ -21,13 +22,15 @@ pub Interrupted is Shown {
 }
 
 // Stops at the first failure, since going on could put a pair out of order. A signal to stop is
-// only heeded between steps. A node that's replaced gets its new identity in `tree`.
+// only heeded between steps. A node that's replaced gets its new identity in `tree`. `digests` is
+// filled in, unless it's none.
 pub fn carry_out(
   top: io.Folder,
   edit tree: Tree,
   plan: Plan,
   pairs: [Pair],
   edit progress: Progress,
+  edit digests: Digests?,
 ) {
   // A run that finishes has done all of the plan.
   claim if succeeds and old progress.done == Plan {} { progress.done == plan }
@@ -44,6 +47,9 @@ pub fn carry_out(
       or ((steps == plan.final_modes or steps == plan.details)
         and (plan.replacements.is_empty() or Run.replace_all returned _))
   }
+
+  // Nothing has been altered yet, so a signal may simply end the run.
+  if edit digests is some(wanted) { wanted.read_before(top, tree) }
 
   sockets.receive_signals([:int, :term, :hup], signals => {
     run = Run { top, signals, pairs }

@@ -1,5 +1,5 @@
 // normalize-tree TREE [--cutoff TIME] [--pair SOURCE GENERATED]... [--pairs FILE]...
-//   [--rules FILE]... [--dry-run]
+//   [--rules FILE]... [--digests] [--dry-run]
 import cli
 import error
 import io
@@ -7,6 +7,7 @@ import settings
 import unix { Metadata }
 import ./apply
 import ./cutoff { Cutoff }
+import ./digests { Digests, NoDigest }
 import ./links
 import ./lists
 import ./locate { Site }
@@ -24,6 +25,7 @@ data Options {
   pair: List<Declared>,         // keep these two in order, given by their paths in the tree
   pairs: List<cli.FileOrDash>,  // read more pairs, one on each line, with a tab between the paths
   rules: List<cli.FileOrDash>,  // read rules that set modes and declare pairs, by pattern
+  digests: Bool,                // show the SHA-256 of each regular file in the inventory
   dry_run: Bool,                // print what a run would, and alter nothing
 }
 
@@ -81,10 +83,10 @@ fn run(options: Options) -> u8 {
   }
 
   // An inventory is only printed once the plan has been carried out, or in a dry run.
-  claim before report.inventory(_) { options.dry_run or apply.carry_out returned _ }
+  claim before report.inventory(_, _) { options.dry_run or apply.carry_out returned _ }
 
   // What's carried out is the plan that was made for this tree.
-  claim before apply.carry_out(_, altered, carried_out, _, _) {
+  claim before apply.carry_out(_, altered, carried_out, _, _, _) {
     last plan.make(given, _, _, _, _) returned made
       and identical(given, altered)
       and made == carried_out
@@ -121,9 +123,16 @@ fn run(options: Options) -> u8 {
   planned = plan.make(tree, latest, found_pairs, new_targets, new_modes)
   for warning in warnings { io.print_error("normalize-tree: warning: {warning}") }
 
-  if not options.dry_run {
+  var digests: Digests? = if options.digests { Digests {} } else { none }
+  if options.dry_run {
+    if edit digests is some(wanted) { wanted.read_only(top, tree) }
+  } else {
     var progress = apply.Progress {}
-    apply.carry_out(top, edit tree, planned, found_pairs, edit progress) catch e {
+    apply.carry_out(top, edit tree, planned, found_pairs, edit progress, edit digests) catch e {
+      if e is NoDigest(_) and progress == apply.Progress {} {
+        return io.report(refused, "normalize-tree: {e}")
+      }
+
       _ = print(report.changes(tree, progress.done, progress.altering))
       if e is apply.Interrupted(stop) { Signals.exit_with_signal(stop.signal) }
       return io.report(unfinished, "normalize-tree: stopped before the end: {e}")
@@ -131,7 +140,7 @@ fn run(options: Options) -> u8 {
   }
 
   changes = report.changes(tree, planned)
-  print("{report.inventory(planned.outcome(tree))}\n{changes}")
+  print("{report.inventory(planned.outcome(tree), digests)}\n{changes}")
 }
 
 // Returns the exit code.

@@ -823,3 +823,160 @@ test "a staged root gets its deliberate modes and its pairs from rules" with sce
       == refusal("standard input: line 2 {BadLine.other_wildcards.message}")
   })
 }
+
+// Contents, with the digests that sha256sum gives them.
+table Sample | contents: Str | digest: Str {
+  empty      | ""            | "e3b0c44298fc1c149afbf4c8996fb92427ae41e4649b934ca495991b7852b855"
+  abc        | "abc"         | "ba7816bf8f01cfea414140de5dae2223b00361a396177a9cb410ff61f20015ad"
+  abd        | "abd"         | "a52d159f262b2c6ddb724a61840befc36eb30c88877a4030b65cbe86298449c9"
+  source     | "(app)\n"     | "2e36321b78a143393d4c4a7ef79b05870fcde6abf4a589cfc6eed31307fccd72"
+  cache      | ";ELC\n"      | "1a0c55988f13f70c8473594eaa76c018f7b054b91b9e715d7f91e9a5c6564c69"
+  key        | "key\n"       | "a7998f247bd965694ff227fa325c81169a07471a8b6808d3e002a486c4e65975"
+  su         | "su\n"        | "d928f50882dafa9d44254d694a9c1a6d56e9aaae3d5ecb39d82cbaaad56b2a9e"
+  x          | "x"           | "2d711642b726b04401627ca9fbac32f5c8530fb1903cc4db02258717921a4881"
+}
+
+test "digests tell files of one size apart, and are all that the option adds" with scenarios {
+  with_tree(() => {
+    folder("t/lib")
+    for name in ["a.txt", "lib/same as a"] { file("t/{name}", Sample.abc.contents) }
+    file("t/b.txt", Sample.abd.contents)
+    file("t/empty")
+    file("t/lib/café", "é\r\n".repeat(40))
+    _ = changes_by("/t")
+
+    accented = "334e7c7ce511a3b7be660e9fc56731843aa557d2ee317aacc70556810ab2ba45"
+    expect run_command("/t --digests") == CommandResult {
+      stdout: """
+        Inventory
+        folder\t0755\t2023-11-14T22:13:20Z\t-\t-\t.
+        file\t0644\t2023-11-14T22:13:20Z\t3\t{Sample.abc.digest}\ta.txt
+        file\t0644\t2023-11-14T22:13:20Z\t3\t{Sample.abd.digest}\tb.txt
+        file\t0644\t2023-11-14T22:13:20Z\t0\t{Sample.empty.digest}\tempty
+        folder\t0755\t2023-11-14T22:13:20Z\t-\t-\tlib
+        file\t0644\t2023-11-14T22:13:20Z\t160\t{accented}\tlib/café
+        file\t0644\t2023-11-14T22:13:20Z\t3\t{Sample.abc.digest}\tlib/same as a
+
+        Changes
+
+        """,
+    }
+
+    expect run_command("/t") == CommandResult {
+      stdout: """
+        Inventory
+        folder\t0755\t2023-11-14T22:13:20Z\t-\t.
+        file\t0644\t2023-11-14T22:13:20Z\t3\ta.txt
+        file\t0644\t2023-11-14T22:13:20Z\t3\tb.txt
+        file\t0644\t2023-11-14T22:13:20Z\t0\tempty
+        folder\t0755\t2023-11-14T22:13:20Z\t-\tlib
+        file\t0644\t2023-11-14T22:13:20Z\t160\tlib/café
+        file\t0644\t2023-11-14T22:13:20Z\t3\tlib/same as a
+
+        Changes
+
+        """,
+    }
+  })
+}
+
+test "each hard link shows its file's digest, and a symbolic link shows none" with scenarios {
+  with_tree(() => {
+    file("store", Sample.abc.contents)
+    for name in ["a", "b"] { hard_link("t/{name}", "store") }
+    link("t/l", "a")
+    set_all_times("t", early)
+    expect run_command("/t --digests") == CommandResult {
+      stdout: """
+        Inventory
+        folder\t0755\t2020-09-13T12:26:40Z\t-\t-\t.
+        file\t0644\t2020-09-13T12:26:40Z\t3\t{Sample.abc.digest}\ta
+        file\t0644\t2020-09-13T12:26:40Z\t3\t{Sample.abc.digest}\tb\t= a
+        link\t-\t2020-09-13T12:26:40Z\t-\t-\tl\t-> a
+
+        Changes
+
+        """,
+    }
+
+    expect details("store").links == 3 and details("store").accessed == FileTime.from_seconds(early)
+  })
+}
+
+test "digests go with pairs and rules, and the changes keep their form" with scenarios {
+  with_tree(() => {
+    folder("t/etc")
+    file("t/app.el", Sample.source.contents)
+    file("t/app.elc", Sample.cache.contents)
+    file("t/etc/host.key", Sample.key.contents)
+    _ = changes_by("/t")
+
+    arguments = "{ruled} --digests --cutoff 1699999990 --pair app.el app.elc"
+    expect run_command(arguments, input: "file\t600\t**/*.key\n") == CommandResult {
+      stdout: """
+        Inventory
+        folder\t0755\t2023-11-14T22:13:10Z\t-\t-\t.
+        file\t0644\t2023-11-14T22:13:09Z\t6\t{Sample.source.digest}\tapp.el
+        file\t0644\t2023-11-14T22:13:10Z\t5\t{Sample.cache.digest}\tapp.elc
+        folder\t0755\t2023-11-14T22:13:10Z\t-\t-\tetc
+        file\t0600\t2023-11-14T22:13:10Z\t4\t{Sample.key.digest}\tetc/host.key
+
+        Changes
+        modified\t.\t2023-11-14T22:13:20Z\t2023-11-14T22:13:10Z
+        accessed\t.\t2023-11-14T22:13:20Z\t2023-11-14T22:13:10Z
+        modified\tapp.el\t2023-11-14T22:13:20Z\t2023-11-14T22:13:09Z
+        accessed\tapp.el\t2023-11-14T22:13:20Z\t2023-11-14T22:13:10Z
+        modified\tapp.elc\t2023-11-14T22:13:20Z\t2023-11-14T22:13:10Z
+        accessed\tapp.elc\t2023-11-14T22:13:20Z\t2023-11-14T22:13:10Z
+        modified\tetc\t2023-11-14T22:13:20Z\t2023-11-14T22:13:10Z
+        accessed\tetc\t2023-11-14T22:13:20Z\t2023-11-14T22:13:10Z
+        mode\tetc/host.key\t0644\t0600
+        modified\tetc/host.key\t2023-11-14T22:13:20Z\t2023-11-14T22:13:10Z
+        accessed\tetc/host.key\t2023-11-14T22:13:20Z\t2023-11-14T22:13:10Z
+
+        """,
+    }
+  })
+}
+
+test "a dry run prints the digests, and still makes no change" with scenarios {
+  with_tree(() => {
+    folder("t/bin")
+    file("t/bin/su", Sample.su.contents)
+    file(`t/a\b`, Sample.x.contents)
+    _ = changes_by("/t")
+
+    changes_before = main_host().edit_disk(disk => disk.changes_tried)
+    ended = run_command("{ruled} --digests --dry-run", input: "file\t4755\tbin/su\n")
+    expect main_host().edit_disk(disk => disk.changes_tried) == changes_before
+    expect ended == CommandResult {
+      stdout: """
+        Inventory
+        folder\t0755\t2023-11-14T22:13:20Z\t-\t-\t.
+        file\t0644\t2023-11-14T22:13:20Z\t1\t{Sample.x.digest}\ta\\\\b
+        folder\t0755\t2023-11-14T22:13:20Z\t-\t-\tbin
+        file\t4755\t2023-11-14T22:13:20Z\t3\t{Sample.su.digest}\tbin/su
+
+        Changes
+        mode\tbin/su\t0644\t4755
+
+        """,
+    }
+  })
+}
+
+const closed_a = "a: its digest can't be had: access is denied"
+
+test "a file has a digest in the run that closes it, and then gets a run refused" with scenarios {
+  with_tree(() => {
+    file("t/a", Sample.abc.contents)
+    ended = run_command("{ruled} --digests", input: "file\t200\ta")
+    expect ended.exit_code == 0 and ended.stdout.contains("\t{Sample.abc.digest}\ta\n")
+
+    set_mode("t", 0o700)
+    expect run_command("{ruled} --digests", input: "file\t200\ta") == refusal(closed_a)
+    expect details("t").mode == 0o700
+    expect run_command("{ruled} --digests", input: "file\t600\tmissing\n")
+      == refusal("standard input: line 1 matches nothing")
+  })
+}

@@ -1,19 +1,32 @@
 // What the program prints. Fields are separated by tabs.
+import codec
 import system
+import ./digests { Digests }
 import ./plan { Plan }
 import ./times { Time }
 import ./tree { Mode, Node, Tree, staging_name }
 
 // Lists every path in order. It leaves out what differs from one machine to the next, such as
 // owners, inode numbers and the sizes of folders.
-pub fn inventory(tree: Tree) -> Text {
+pub fn inventory(tree: Tree, digests: Digests?) -> Text {
   var text = "Inventory\n"
-  for path, index in tree.by_path { text.add(inventory_line(path, tree.nodes[index])) }
+  for path, index in tree.by_path {
+    node = tree.nodes[index]
+    text.add(inventory_line(path, node, digest_field(digests, index, node)))
+  }
+
   text
 }
 
-fn inventory_line(path: Str, node: Node) -> Text {
+// Includes the tab that ends the field, and is empty if no digests were asked for.
+fn digest_field(digests: Digests?, index: Size, node: Node) -> Text {
+  found = digests else return ""
+  if node.kind is :file { "{codec.hex(found.by_node[index])}\t" } else { "-\t" }
+}
+
+fn inventory_line(path: Str, node: Node, digest: Str) -> Text {
   mode = if node.kind is :link { "-" } else { mode_text(node.mode) }
+  time = times.text(node.modified)
   size = if node.kind is :file { "{node.size}" } else { "-" }
   ending = if node.kind is :link {
     "\t-> {escaped(node.target)}"
@@ -23,7 +36,7 @@ fn inventory_line(path: Str, node: Node) -> Text {
     ""
   }
 
-  "{node.kind.name}\t{mode}\t{times.text(node.modified)}\t{size}\t{path_text(path)}{ending}\n"
+  "{node.kind.name}\t{mode}\t{time}\t{size}\t{digest}{path_text(path)}{ending}\n"
 }
 
 // Lists what `done` altered in `tree`, sorted by path. The node `failed` may be half done.

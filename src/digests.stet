@@ -1,0 +1,79 @@
+// Reads the SHA-256 of each regular file in a tree.
+import file_details
+import io
+import sha256 { Sha256 }
+import system { FileTime, FsError }
+import ./report
+import ./tree { Identity, Node, Tree }
+
+pub type Digest = [u8; 32]
+
+// Files are named by their positions in the tree's nodes.
+pub data Digests { by_node: Map<Size, Digest> = Map() }
+
+pub data NoDigest { path: Text, reason: FsError }
+
+pub NoDigest is Shown {
+  fn text(self) -> LogLine {
+    system.unquoted_line("{report.path_text(@path)}: its digest can't be had: {@reason}")
+  }
+}
+
+// For a dry run, which doesn't even put back the access times that it moves.
+pub fn Digests.read_only(edit self, top: io.Folder, tree: Tree) {
+  for index, node in tree.nodes {
+    if node.kind is not :file { continue }
+    @by_node[index] = digest_of(top.open(node.path()), node) catch e {
+      fail NoDigest { path: node.path(), reason: e.reason }
+    }
+  }
+}
+
+// This comes before anything is altered, since a rule may close a file.
+pub fn Digests.read_before(edit self, top: io.Folder, tree: Tree) {
+  for index, node in tree.nodes {
+    if node.kind is not :file { continue }
+    @by_node[index] = read_and_put_back(top, node) catch e {
+      fail NoDigest { path: node.path(), reason: e.reason }
+    }
+  }
+}
+
+// Reading moves a file's access time, at its names outside the tree too. That's put back at once,
+// so that the plan needn't alter or copy a file just because it's read.
+fn read_and_put_back(top: io.Folder, node: Node) -> Digest {
+  file = top.open(node.path())
+  was = file_details.metadata_of(file)
+  digest = digest_of(file, node) catch e {
+    put_back_access_time(file, was.accessed)
+    fail e
+  }
+
+  put_back_access_time(file, was.accessed)
+  digest
+}
+
+// Fails unless this is the file that was scanned, with the size that the inventory will show.
+fn digest_of(file: io.File, node: Node) -> Digest {
+  file.fail_if_changed(() => {
+    now = file_details.metadata_of(file)
+    if Identity.of(now) != node.identity or now.size != node.size { fail file.error(:changed) }
+    hash(file, node.size)
+  })
+}
+
+fn hash(file: io.File, size: Int) -> Digest {
+  var input = file.reader(), state = Sha256.new()
+  while input.fill(1) > 0 {
+    state.add(input.buffered())
+    input.skip(input.buffered().size)
+  }
+
+  if input.position() != size { fail file.error(:changed) }
+  state.digest()
+}
+
+fn put_back_access_time(file: io.File, accessed: FileTime) {
+  if file_details.metadata_of(file).accessed == accessed { return }
+  file_details.set_metadata(file, accessed: accessed)
+}
