@@ -49,7 +49,7 @@ pub fn carry_out(
   }
 
   // Nothing has been altered yet, so a signal may simply end the run.
-  if edit digests is some(wanted) { wanted.read_before(top, tree) }
+  if edit digests is some(wanted) { wanted.read_before(top, tree, plan) }
 
   sockets.receive_signals([:int, :term, :hup], signals => {
     run = Run { top, signals, pairs }
@@ -76,6 +76,7 @@ pub fn carry_out(
 
     run.take_steps(tree, plan.details, edit progress.done.details, edit progress.altering)
     run.take_steps(tree, plan.final_modes, edit progress.done.final_modes, edit progress.altering)
+    if edit digests is some(wanted) { wanted.read_after(top, tree, () => run.stop_if_asked()) }
 
     // Even a run with nothing to do syncs, since an earlier one may have been killed before it did.
     sync(top, tree, [])

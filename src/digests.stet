@@ -3,13 +3,17 @@ import file_details
 import io
 import sha256 { Sha256 }
 import system { FileTime, FsError }
+import ./plan { Plan }
 import ./report
 import ./tree { Identity, Node, Tree }
 
 pub type Digest = [u8; 32]
 
 // Files are named by their positions in the tree's nodes.
-pub data Digests { by_node: Map<Size, Digest> = Map() }
+pub data Digests {
+  by_node: Map<Size, Digest> = Map(),
+  closed: List<Size> = [],  // These can't be read until they have their new modes.
+}
 
 pub data NoDigest { path: Text, reason: FsError }
 
@@ -30,13 +34,42 @@ pub fn Digests.read_only(edit self, top: io.Folder, tree: Tree) {
 }
 
 // This comes before anything is altered, since a rule may close a file.
-pub fn Digests.read_before(edit self, top: io.Folder, tree: Tree) {
+pub fn Digests.read_before(edit self, top: io.Folder, tree: Tree, plan: Plan) {
+  opened = opened_by(plan, tree)
   for index, node in tree.nodes {
     if node.kind is not :file { continue }
+    @by_node[index] = read_and_put_back(top, node) catch e {
+      if e.reason is :denied and opened.has(index) {
+        @closed.push(index)
+        continue
+      }
+
+      fail NoDigest { path: node.path(), reason: e.reason }
+    }
+  }
+}
+
+// Reads the files that were closed, once the plan has been carried out.
+pub fn Digests.read_after<E>(edit self, top: io.Folder, tree: Tree, before_each: fn() fails E) {
+  for index in @closed {
+    before_each()
+    node = tree.nodes[index]
     @by_node[index] = read_and_put_back(top, node) catch e {
       fail NoDigest { path: node.path(), reason: e.reason }
     }
   }
+}
+
+// What the plan makes readable to its owner. A shared file would have to be read first, for a copy.
+fn opened_by(plan: Plan, tree: Tree) -> Set<Size> {
+  var opened = Set<Size>()
+  for step in plan.details {
+    :set_mode(mode) = step.action else continue
+    node = tree.nodes[step.node]
+    if (mode & ~node.mode & 0o400) != 0 and not node.is_shared() { opened.add(step.node) }
+  }
+
+  opened
 }
 
 // Reading moves a file's access time, at its names outside the tree too. That's put back at once,

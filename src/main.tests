@@ -980,3 +980,59 @@ test "a file has a digest in the run that closes it, and then gets a run refused
       == refusal("standard input: line 1 matches nothing")
   })
 }
+
+test "a closed file is read once it has its new mode, which a dry run can't do" with scenarios {
+  with_tree(() => {
+    file("t/a", Sample.abc.contents, mode: each(0, 0o200))
+    expect run_command("/t --digests --dry-run") == refusal(closed_a)
+
+    set_all_times("t", late)
+    ended = run_command("/t --digests")
+    expect ended.exit_code == 0 and ended.stdout.contains("\t{Sample.abc.digest}\ta\n")
+    main_host().edit_disk(disk => disk.restart(each(0..4)))
+    expect details("t/a").accessed == FileTime.from_seconds(cutoff)
+    expect changes_by("/t --digests") == []
+  })
+}
+
+test "a closed file that's shared has no digest, and nothing is altered" with scenarios {
+  with_tree(() => {
+    file("t/a", mode: 0o200)
+    hard_link("store", "t/a")
+    set_mode("t", 0o700)
+    expect run_command("/t --digests") == refusal(closed_a) and details("t").mode == 0o700
+  })
+}
+
+test "whichever call fails, no digest is wrong, and the exit code says if anything was altered"
+    with scenarios {
+  with_tree(() => {
+    file("t/a", Sample.abc.contents)
+    file("t/b", Sample.abd.contents)
+    var without_digest = List<CommandResult>()
+    for call in 0..200 {
+      set_mode("t/a", 0)
+      set_all_times("t", early)
+      main_host().edit_disk(disk => disk.failing_calls = [call])
+      ended = run_command("/t --digests")
+      main_host().edit_disk(disk => disk.failing_calls = [])
+      expect ended.stdout.contains("Inventory") == (ended.exit_code == 0)
+      if ended.stderr.contains("digest") { without_digest.push_unique(ended) }
+      if ended.exit_code == 0 {
+        expect ended.stdout.contains("\t{Sample.abc.digest}\ta\n")
+        expect ended.stdout.contains("\t{Sample.abd.digest}\tb\n")
+      }
+    }
+
+    why = "its digest can't be had: the system reported an error"
+    expect without_digest == [
+      refusal("a: {why}"),
+      refusal("b: {why}"),
+      CommandResult {
+        exit_code: 1,
+        stdout: "Changes\nmode\ta\t0000\t0644\n",
+        stderr: "normalize-tree: stopped before the end: a: {why}\n",
+      },
+    ]
+  })
+}
