@@ -3,8 +3,10 @@ import file_details
 import io
 import sha256 { Sha256 }
 import system { FileTime, FsError }
+import ./alter
 import ./plan { Plan }
 import ./report
+import ./rights { Rights }
 import ./tree { Identity, Node, Tree }
 
 pub type Digest = [u8; 32]
@@ -15,11 +17,27 @@ pub data Digests {
   closed: List<Size> = [],  // These can't be read until they have their new modes.
 }
 
-pub data NoDigest { path: Text, reason: FsError }
+pub type Cause = unreadable(FsError) | access_time
+pub data NoDigest { path: Text, cause: Cause }
 
 pub NoDigest is Shown {
   fn text(self) -> LogLine {
-    system.unquoted_line("{report.path_text(@path)}: its digest can't be had: {@reason}")
+    why = match @cause {
+      :unreadable(reason) => "{reason}"
+      :access_time => "this user may not put back the access time that reading moves"
+    }
+
+    system.unquoted_line("{report.path_text(@path)}: its digest can't be had: {why}")
+  }
+}
+
+// Has the plan copy each shared file whose access time this user can't put back after reading it.
+pub fn foresee_reading(top: io.Folder, edit tree: Tree) {
+  :only(user) = rights.of_this_run() else return
+  for edit node in tree.nodes {
+    if node.kind is :file and node.is_shared() and alter.look(top, node.path()).user != user {
+      node.was_read = true
+    }
   }
 }
 
@@ -28,7 +46,7 @@ pub fn Digests.read_only(edit self, top: io.Folder, tree: Tree) {
   for index, node in tree.nodes {
     if node.kind is not :file { continue }
     @by_node[index] = digest_of(top.open(node.path()), node) catch e {
-      fail NoDigest { path: node.path(), reason: e.reason }
+      fail NoDigest { path: node.path(), cause: :unreadable(e.reason) }
     }
   }
 }
@@ -36,15 +54,17 @@ pub fn Digests.read_only(edit self, top: io.Folder, tree: Tree) {
 // This comes before anything is altered, since a rule may close a file.
 pub fn Digests.read_before(edit self, top: io.Folder, tree: Tree, plan: Plan) {
   opened = opened_by(plan, tree)
+  copied = Set.of(plan.replacements.map(replacement => replacement.node))
+  allowed = rights.of_this_run()
   for index, node in tree.nodes {
     if node.kind is not :file { continue }
-    @by_node[index] = read_and_put_back(top, node) catch e {
+    @by_node[index] = read_and_put_back(top, node, allowed, copied.has(index)) catch io.Error(e) {
       if e.reason is :denied and opened.has(index) {
         @closed.push(index)
         continue
       }
 
-      fail NoDigest { path: node.path(), reason: e.reason }
+      fail NoDigest { path: node.path(), cause: :unreadable(e.reason) }
     }
   }
 }
@@ -54,8 +74,8 @@ pub fn Digests.read_after<E>(edit self, top: io.Folder, tree: Tree, before_each:
   for index in @closed {
     before_each()
     node = tree.nodes[index]
-    @by_node[index] = read_and_put_back(top, node) catch e {
-      fail NoDigest { path: node.path(), reason: e.reason }
+    @by_node[index] = read_and_put_back(top, node) catch io.Error(e) {
+      fail NoDigest { path: node.path(), cause: :unreadable(e.reason) }
     }
   }
 }
@@ -74,15 +94,29 @@ fn opened_by(plan: Plan, tree: Tree) -> Set<Size> {
 
 // Reading moves a file's access time, at its names outside the tree too. That's put back at once,
 // so that the plan needn't alter or copy a file just because it's read.
-fn read_and_put_back(top: io.Folder, node: Node) -> Digest {
+fn read_and_put_back(
+  top: io.Folder,
+  node: Node,
+  allowed: Rights = :anyones,
+  gets_copy: Bool = false,
+) -> Digest {
   file = top.open(node.path())
   was = file_details.metadata_of(file)
+
+  // Another user's file would be left with a late time, so try setting that before it has moved.
+  if not gets_copy and not allowed.covers(was.user) and not set_access_time(file, was.accessed) {
+    fail NoDigest { path: node.path(), cause: :access_time }
+  }
+
   digest = digest_of(file, node) catch e {
-    put_back_access_time(file, was.accessed)
+    _ = put_back_access_time(file, was.accessed)
     fail e
   }
 
-  put_back_access_time(file, was.accessed)
+  if not put_back_access_time(file, was.accessed) and not gets_copy {
+    fail NoDigest { path: node.path(), cause: :access_time }
+  }
+
   digest
 }
 
@@ -106,7 +140,17 @@ fn hash(file: io.File, size: Int) -> Digest {
   state.digest()
 }
 
-fn put_back_access_time(file: io.File, accessed: FileTime) {
-  if file_details.metadata_of(file).accessed == accessed { return }
-  file_details.set_metadata(file, accessed: accessed)
+// Returns false if the time has moved, and this user may not set it.
+fn put_back_access_time(file: io.File, accessed: FileTime) -> Bool {
+  file_details.metadata_of(file).accessed == accessed or set_access_time(file, accessed)
+}
+
+// Returns false if this user may not. A read-only disk needs nothing, since no time moves there.
+fn set_access_time(file: io.File, accessed: FileTime) -> Bool {
+  file_details.set_metadata(file, accessed: accessed) catch e {
+    if e.reason is :denied { return false }
+    if e.reason is not :read_only { fail e }
+  }
+
+  true
 }

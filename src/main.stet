@@ -7,7 +7,7 @@ import settings
 import unix { Metadata }
 import ./apply
 import ./cutoff { Cutoff }
-import ./digests { Digests, NoDigest }
+import ./digests { Digests, NoDigest, foresee_reading }
 import ./links
 import ./lists
 import ./locate { Site }
@@ -111,6 +111,7 @@ fn run(options: Options) -> u8 {
   _lock = top.lock(shared: options.dry_run)  // Runs on the same tree take turns.
   var tree = scan.read_tree(top)
   tree.discount_reading(unread)
+  if options.digests { foresee_reading(top, edit tree) }
   output.confirm_outside(tree)
   site = Site.of(options.tree.path())
   rules.confirm_used(ruled, tree)

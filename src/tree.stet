@@ -36,7 +36,7 @@ pub data Node {
   target: Text,  // empty unless it's a symbolic link
   identity: Identity,
   link_count: Int,
-  was_read: Bool,  // if so, the disk may now have a later access time than `accessed`
+  was_read: Bool,  // or will be, which may leave the disk a later access time than `accessed`
 } where paths.size > 0
 
 pub fn Node.path(self) -> Str { @paths[0] }

@@ -5,6 +5,7 @@
 # checks modes and owners as it does for an ordinary user. Only root can make another user's files,
 # so for anyone else those cases are left out.
 import ctypes
+import hashlib
 import os
 import stat
 import subprocess
@@ -279,6 +280,54 @@ def whatever_stops_a_run_the_next_ends_as_if_nothing_had():
         assert inventory(tree) == expected, path
 
 
+def check_digests(ended, *paths):
+    assert ended.returncode == 0, ended
+    for path in paths:
+        assert f"\t8\t{hashlib.sha256(b'contents').hexdigest()}\t{path}\n" in ended.stdout, ended
+
+
+def files_have_digests_if_they_can_be_read_before_or_after():
+    make_file("hashed/opened", 0, EARLY)
+    make_file("hashed/shadow", 0o600, EARLY)
+    stored = share("hashed/tidy", 0o644)
+    os.utime(stored, (EARLY, EARLY))
+    os.link("hashed/opened", "hashed/opened too")
+    os.chmod("hashed", 0o1777)
+
+    options = "--digests", *rules("folder 1777 .", "file 000 shadow")
+    names = ["opened", "shadow", "tidy"]
+    check_digests(run("hashed", *options), *names)
+    assert [os.stat(f"hashed/{name}").st_atime for name in names] == [EARLY] * 3
+    assert os.path.samefile(stored, "hashed/tidy")
+
+    ended = run("hashed", *options)
+    assert (ended.returncode, ended.stdout) == (2, "") and "shadow: its digest" in ended.stderr, ended
+    assert details("hashed/shadow") == own(0, EARLY) and os.stat("hashed/opened").st_atime == EARLY
+
+
+def another_users_file_is_not_left_late_for_its_digest():
+    make_file("unhashed/theirs", 0o644, EARLY, OTHER_USER)
+    ended = run("unhashed", "--digests")
+    assert (ended.returncode, ended.stdout) == (2, "") and "theirs: its digest" in ended.stderr, ended
+    assert os.stat("unhashed/theirs").st_atime == EARLY
+    check_digests(run("unhashed", "--digests", "--dry-run"), "theirs")
+
+
+def another_users_shared_file_is_only_copied_for_its_digest_without_privileges():
+    stored = share("lent/theirs", 0o644, OTHER_USER)
+    os.utime(stored, (EARLY, EARLY))
+    command = [os.environ["PROGRAM"], "lent", "--cutoff", str(CUTOFF), "--digests"]
+    check_digests(subprocess.run(command, capture_output=True, text=True), "theirs")
+    assert os.path.samefile(stored, "lent/theirs") and os.stat(stored).st_atime == EARLY
+
+    for options in [["--dry-run"], []]:
+        os.utime(stored, (EARLY, EARLY))
+        ended = run("lent", "--digests", *options)
+        check_digests(ended, "theirs")
+        assert ended.stdout.endswith("\ncopied\ttheirs\n"), ended
+    assert changes_by("lent", "--digests") == [] and os.stat("lent/theirs").st_atime == EARLY
+
+
 make_file("probe/unreadable", 0)
 if start("cat", "probe/unreadable").returncode == 0:
     with open(os.environ["SKIP_FILE"], "w") as skip:
@@ -292,6 +341,7 @@ a_leftover_is_removed_from_a_read_only_tree()
 a_folder_that_cannot_be_read_or_searched_is_refused()
 a_shared_file_that_cannot_be_read_stays_as_it_is()
 a_link_through_a_closed_folder_outside_stays()
+files_have_digests_if_they_can_be_read_before_or_after()
 if IS_ROOT:
     another_users_shared_file_gets_a_copy_of_our_own()
     another_users_file_that_needs_nothing_is_no_obstacle()
@@ -301,3 +351,5 @@ if IS_ROOT:
     a_stop_at_another_users_folder_leaves_hard_links_as_one_file()
     a_set_id_copy_with_another_owner_or_group_is_never_put_in_place()
     a_set_group_id_bit_that_linux_drops_stops_the_run()
+    another_users_file_is_not_left_late_for_its_digest()
+    another_users_shared_file_is_only_copied_for_its_digest_without_privileges()

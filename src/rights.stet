@@ -1,0 +1,37 @@
+// Foresees whose files' times this run may set, without touching any file.
+import io
+
+pub type Rights = anyones | only(user: Int)
+
+// CAP_FOWNER, the capability to act as any file's owner.
+const as_any_owner = 1 << 3
+
+// Without /proc, a run only learns better when it's denied.
+pub fn of_this_run() -> Rights {
+  status = io.read("/proc/self/status") catch io.Error { reason: :missing | :denied, .. } {
+    return :anyones
+  }
+
+  parse(status) else :anyones
+}
+
+pub fn Rights.covers(self, owner: Int) -> Bool { self is :anyones or self == :only(owner) }
+
+fn parse(status: [u8]) -> Rights? {
+  user = try last_number(status, "Uid:", 10)  // Of its four IDs, that's the one for files.
+  capabilities = try last_number(status, "CapEff:", 16)
+  if (capabilities & as_any_owner) != 0 { :anyones } else { :only(user) }
+}
+
+test parse {
+  "Uid:\t0\t0\t0\t0\nCapEff:\t000001ffffffffff\n" => :anyones
+  "Uid:\t0\t0\t0\t0\nCapEff:\t000001fffffffff7\n" => :only(0)
+  "Uid:\t5\t6\t7\t8\nCapEff:\t0000000000000000\n" => :only(8)
+  "" => none
+}
+
+fn last_number(status: [u8], label: Str, radix: Int) -> Int? {
+  line = try status.split('\n').first_where(line => line.starts_with(label))
+  digits = try line.words().last()
+  Int.of(try digits.parse_digits(radix))
+}
