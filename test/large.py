@@ -7,8 +7,8 @@ import subprocess
 CUTOFF = 1_700_000_000
 
 
-def normalize(tree, lines="", option="--pairs"):
-    command = [os.environ["PROGRAM"], tree, "--cutoff", str(CUTOFF), option, "-"]
+def normalize(tree, lines="", option="--pairs", *others):
+    command = [os.environ["PROGRAM"], tree, "--cutoff", str(CUTOFF), option, "-", *others]
     ended = subprocess.run(command, input=lines, capture_output=True, text=True)
     assert ended.returncode == 0, ended.stderr
     return ended.stdout.split("\nChanges\n")[1].splitlines(), ended.stderr
@@ -29,6 +29,7 @@ changes, _ = normalize("wide", pairs)
 assert sum(line.startswith("copied\t") for line in changes) == 20_000
 assert sum(line.startswith("target\t") for line in changes) == 10_000
 assert os.stat("wide/7/7.py").st_mtime == CUTOFF - 1 and os.stat("store/7/7.py").st_mtime > CUTOFF
+assert normalize("wide", pairs, "--pairs", "--digests") == ([], "")
 assert normalize("wide", pairs) == ([], "")
 
 for folder in range(50):
@@ -58,5 +59,8 @@ try:
     assert os.readlink("near") == "far" and os.readlink("far") == top
     assert "far: this link would be too long" in warnings
     assert os.stat(".").st_mode & 0o777 == 0o755 and os.stat(".").st_mtime == CUTOFF
+
+    os.mknod("file")
+    normalize(top, "", "--pairs", "--digests")
 finally:
     subprocess.run(["rm", "-rf", top], check=True)  # Not every tool can remove so deep a tree.

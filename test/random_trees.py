@@ -1,8 +1,10 @@
 #!/usr/bin/env python3
 # Normalizes random trees on the real disk, and lets the kernel judge each rule. Every tree is built
 # twice, in different places and with different times, umasks and link spellings. One more tree for
-# each seed gets random rules, which regular expressions judge.
+# each seed gets random rules, which regular expressions judge. One of each tree's two runs has
+# --digests, which hashlib judges.
 import collections
+import hashlib
 import itertools
 import os
 import random
@@ -215,8 +217,11 @@ def hand_over(lines, way, name):
     return " ".join(shlex.join(["--pair", *pair]) for pair in pairs)
 
 
-def normalize(top, declared, rules, noise):
+def normalize(top, declared, rules, noise, digests):
+    """Unless `digests` is None, it asks for them, and moves them there from the inventory."""
     command = shlex.join([os.environ["PROGRAM"], top, "--cutoff", str(CUTOFF)])
+    if digests is not None:
+        command += " --digests"
     # The pairs are dealt out among several ways, and any but standard input can be used again.
     ways = noise.sample(WAYS * 2 + [noise.choice(WAYS_BY_STDIN)], noise.randint(1, 5))
     for number, way in enumerate(ways):
@@ -228,7 +233,12 @@ def normalize(top, declared, rules, noise):
     ended = subprocess.run(["bash", "-c", command], capture_output=True, encoding="utf-8")
     assert ended.returncode == 0, ended.stderr
     inventory, changes = ended.stdout.replace("\\xff", NOT_UTF8).split("\nChanges\n")
-    return inventory.splitlines(), changes.splitlines()
+    lines = [line.split("\t") for line in inventory.splitlines()]
+    if digests is not None:
+        for fields in lines[1:]:
+            digest = fields.pop(4)
+            digests[fields[4]] = digest
+    return ["\t".join(fields) for fields in lines], changes.splitlines()
 
 
 def reach(path, flags=0):
@@ -312,6 +322,13 @@ def inventory_of(found, links):
     return lines
 
 
+def digest_at(path):
+    if not stat.S_ISREG(os.lstat(path).st_mode):
+        return "-"
+    with open(path, "rb") as file:
+        return hashlib.sha256(file.read()).hexdigest()
+
+
 def changes_between(old, new, old_links, new_links):
     lines = []
     for path in sorted(old):
@@ -371,9 +388,13 @@ def check(place, shape, noise, is_twin, has_rules=False):
     old = {path: os.lstat(f"{top}/{path}") for path in paths}
     rules, modes, ruled_pairs = make_rules(old, noise) if has_rules else ([], {}, [])
 
-    inventory, listed = normalize(top, declared, rules, noise)
+    digests = {}
+    first, second = noise.sample([digests, None], 2)
+    inventory, listed = normalize(top, declared, rules, noise, first)
     new = {path: os.lstat(f"{top}/{path}") for path in paths}
-    assert normalize(top, declared, rules, noise) == (inventory, []), "a second run did something"
+    assert normalize(top, declared, rules, noise, second) == (inventory, []), "a second run did something"
+    for path in paths:
+        assert os.lstat(f"{top}/{path}").st_atime_ns == new[path].st_atime_ns, path
     for name, details in details_outside(place, outside).items():
         assert details == old_outside[name], f"{name} is outside, and was altered"
     assert names_outside(place) == outside
@@ -382,6 +403,7 @@ def check(place, shape, noise, is_twin, has_rules=False):
     check_links(top, old_links, new_links)
     check_entries(top, old, new, pairs + ruled_pairs, modes)
     assert inventory == inventory_of(new, new_links)
+    assert digests == {path: digest_at(f"{top}/{path}") for path in paths}
     assert listed == changes_between(old, new, old_links, new_links)
     for path in modes:
         os.chmod(f"{top}/{path}", 0o700)  # so that the tree can be removed
