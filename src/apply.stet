@@ -35,6 +35,8 @@ pub fn carry_out(
   // A run that finishes has done all of the plan.
   claim if succeeds and old progress.done == Plan {} { progress.done == plan }
 
+  claim (digests is none) == (old digests is none)
+
   // It has also synced, after its last step.
   claim if succeeds {
     after Run.take_steps(_, _, _, _, _) returned _ { sync returned _ }

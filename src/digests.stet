@@ -43,6 +43,8 @@ pub fn foresee_reading(top: io.Folder, edit tree: Tree) {
 
 // For a dry run, which doesn't even put back the access times that it moves.
 pub fn Digests.read_only(edit self, top: io.Folder, tree: Tree) {
+  claim are_from_own_files(@by_node, old @by_node, top, tree)
+
   for index, node in tree.nodes {
     if node.kind is not :file { continue }
     @by_node[index] = digest_of(top.open(node.path()), node) catch e {
@@ -53,6 +55,8 @@ pub fn Digests.read_only(edit self, top: io.Folder, tree: Tree) {
 
 // This comes before anything is altered, since a rule may close a file.
 pub fn Digests.read_before(edit self, top: io.Folder, tree: Tree, plan: Plan) {
+  claim are_from_own_files(@by_node, old @by_node, top, tree)
+
   opened = opened_by(plan, tree)
   copied = Set.of(plan.replacements.map(replacement => replacement.node))
   allowed = rights.of_this_run()
@@ -71,6 +75,8 @@ pub fn Digests.read_before(edit self, top: io.Folder, tree: Tree, plan: Plan) {
 
 // Reads the files that were closed, once the plan has been carried out.
 pub fn Digests.read_after<E>(edit self, top: io.Folder, tree: Tree, before_each: fn() fails E) {
+  claim are_from_own_files(@by_node, old @by_node, top, tree)
+
   for index in @closed {
     before_each()
     node = tree.nodes[index]
@@ -100,6 +106,18 @@ fn read_and_put_back(
   allowed: Rights = :anyones,
   gets_copy: Bool = false,
 ) -> Digest {
+  claim if succeeds { was_read_from(top, node, result) }
+
+  // It writes nothing but an access time that the file was seen to have.
+  claim never uses files except [files.read, file_details.set_metadata]
+  claim before file_details.set_metadata(_, _, mode, modified, accessed, user, group) {
+    mode is none
+      and modified is none
+      and user is none
+      and group is none
+      and any file_details.metadata_of(_) returned seen { accessed == seen.accessed }
+  }
+
   file = top.open(node.path())
   was = file_details.metadata_of(file)
 
@@ -122,6 +140,9 @@ fn read_and_put_back(
 
 // Fails unless this is the file that was scanned, with the size that the inventory will show.
 fn digest_of(file: io.File, node: Node) -> Digest {
+  claim never uses files except [files.read]
+  claim if succeeds { is_digest_of(file.name, node.size, result) }
+
   file.fail_if_changed(() => {
     now = file_details.metadata_of(file)
     if Identity.of(now) != node.identity or now.size != node.size { fail file.error(:changed) }
@@ -130,14 +151,75 @@ fn digest_of(file: io.File, node: Node) -> Digest {
 }
 
 fn hash(file: io.File, size: Int) -> Digest {
+  claim never uses files except [files.read]
+  claim if succeeds { is_digest_of(file.name, size, result) }
+
   var input = file.reader(), state = Sha256.new()
   while input.fill(1) > 0 {
+    invariant input.name == file.name and input.end == system.no_limit
+    invariant every contents: List<u8> {
+      if io.holds(file.name, contents) {
+        input.position() <= contents.size and state.has_input(contents[..input.position()])
+      }
+    }
+
+    spec was = state
     state.add(input.buffered())
+    prove every contents: List<u8> {
+      if io.holds(file.name, contents) {
+        state.has_input(contents[..input.position() + input.buffered().size])
+      }
+    } by {
+      if io.holds(file.name, contents) {
+        state.add_appends_input(was, contents[..input.position()], input.buffered())
+        prove contents[..input.position()] + input.buffered()
+          == contents[..input.position() + input.buffered().size]
+      }
+    }
+
     input.skip(input.buffered().size)
   }
 
   if input.position() != size { fail file.error(:changed) }
+  prove is_digest_of(file.name, size, state.digest_spec()) by {
+    prove every contents: List<u8> {
+      if state.has_input(contents) { state.digest_spec() == sha256.sha256_of(contents) }
+    } by {
+      if state.has_input(contents) { state.digest_matches_spec(contents) }
+    }
+  }
+
   state.digest()
+}
+
+// Unless the file changed as it was read, it has this size, and all of its contents this digest.
+spec fn is_digest_of(name: Str, size: Int, digest: [u8]) -> Bool {
+  every contents: List<u8> {
+    if io.holds(name, contents) {
+      contents.size == size and digest == sha256.sha256_of(contents)
+    }
+  }
+}
+
+// Each digest was read from its own node's file.
+spec fn are_from_own_files(
+  by_node: Map<Size, Digest>,
+  kept: Map<Size, Digest>,
+  top: io.Folder,
+  tree: Tree,
+) -> Bool {
+  every index, digest in by_node {
+    kept.get(index) == digest
+      or (index < tree.nodes.size and was_read_from(top, tree.nodes[index], digest))
+  }
+}
+
+spec fn was_read_from(top: io.Folder, node: Node, digest: Digest) -> Bool {
+  any io.Folder.open(folder, path) returned opened {
+    folder.name == top.name and path == node.paths[0] and any digest_of(file, given) returned got {
+      file.name == opened.name and given == node and got == digest
+    }
+  }
 }
 
 // Returns false if the time has moved, and this user may not set it.

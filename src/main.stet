@@ -85,6 +85,9 @@ fn run(options: Options) -> u8 {
   // An inventory is only printed once the plan has been carried out, or in a dry run.
   claim before report.inventory(_, _) { options.dry_run or apply.carry_out returned _ }
 
+  // It has digests just if they were asked for.
+  claim before report.inventory(_, shown) { (shown is not none) == options.digests }
+
   // What's carried out is the plan that was made for this tree.
   claim before apply.carry_out(_, altered, carried_out, _, _, _) {
     last plan.make(given, _, _, _, _) returned made
