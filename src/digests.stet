@@ -62,12 +62,17 @@ pub fn Digests.read_before(edit self, top: io.Folder, tree: Tree, plan: Plan) {
   allowed = rights.of_this_run()
   for index, node in tree.nodes {
     if node.kind is not :file { continue }
-    @by_node[index] = read_and_put_back(top, node, allowed, copied.has(index)) catch io.Error(e) {
-      if e.reason is :denied and opened.has(index) {
+    {
+      @by_node[index] = read_and_put_back(top, node, allowed, copied.has(index)) catch io.Error(e) {
+        can_wait = e.reason is :denied
+          and opened.has(index)
+          and allowed.covers(alter.look(top, node.path()).user)
+
+        if not can_wait { fail e }
         @closed.push(index)
         continue
       }
-
+    } catch io.Error(e) {
       fail NoDigest { path: node.path(), cause: :unreadable(e.reason) }
     }
   }

@@ -313,6 +313,15 @@ def another_users_file_is_not_left_late_for_its_digest():
     check_digests(run("unhashed", "--digests", "--dry-run"), "theirs")
 
 
+def another_users_closed_file_is_refused_before_anything_is_altered():
+    make_file("locked/ours", 0o600)
+    for mode in [0, 0o600]:
+        make_file("locked/theirs", mode, LATE, OTHER_USER)
+        ended = run("locked", "--digests")
+        assert (ended.returncode, ended.stdout) == (2, "") and "theirs: its digest" in ended.stderr, ended
+        assert details("locked/ours") == own(0o600, LATE)
+
+
 def another_users_shared_file_is_only_copied_for_its_digest_without_privileges():
     stored = share("lent/theirs", 0o644, OTHER_USER)
     os.utime(stored, (EARLY, EARLY))
@@ -353,3 +362,4 @@ if IS_ROOT:
     a_set_group_id_bit_that_linux_drops_stops_the_run()
     another_users_file_is_not_left_late_for_its_digest()
     another_users_shared_file_is_only_copied_for_its_digest_without_privileges()
+    another_users_closed_file_is_refused_before_anything_is_altered()
