@@ -50,11 +50,12 @@ pub fn carry_out(
         and (plan.replacements.is_empty() or Run.replace_all returned _))
   }
 
-  // Nothing has been altered yet, so a signal may simply end the run.
-  if edit digests is some(wanted) { wanted.read_before(top, tree, plan) }
-
   sockets.receive_signals([:int, :term, :hup], signals => {
     run = Run { top, signals, pairs }
+    if edit digests is some(wanted) {
+      wanted.read_before(top, tree, plan, () => run.stop_if_asked())
+    }
+
     run.take_steps(tree, plan.folder_modes, edit progress.done.folder_modes, edit progress.altering)
     run.take_steps(
       tree,

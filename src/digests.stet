@@ -54,7 +54,13 @@ pub fn Digests.read_only(edit self, top: io.Folder, tree: Tree) {
 }
 
 // This comes before anything is altered, since a rule may close a file.
-pub fn Digests.read_before(edit self, top: io.Folder, tree: Tree, plan: Plan) {
+pub fn Digests.read_before<E>(
+  edit self,
+  top: io.Folder,
+  tree: Tree,
+  plan: Plan,
+  before_each: fn() fails E,
+) {
   claim are_from_own_files(@by_node, old @by_node, top, tree)
 
   opened = opened_by(plan, tree)
@@ -62,6 +68,7 @@ pub fn Digests.read_before(edit self, top: io.Folder, tree: Tree, plan: Plan) {
   allowed = rights.of_this_run()
   for index, node in tree.nodes {
     if node.kind is not :file { continue }
+    before_each()
     {
       @by_node[index] = read_and_put_back(top, node, allowed, copied.has(index)) catch io.Error(e) {
         can_wait = e.reason is :denied
