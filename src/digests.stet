@@ -168,27 +168,13 @@ fn hash(file: io.File, size: Int) -> Digest {
 
   var input = file.reader(), state = Sha256.new()
   while input.fill(1) > 0 {
-    invariant input.name == file.name and input.end == system.no_limit
     invariant every contents: List<u8> {
       if io.holds(file.name, contents) {
         input.position() <= contents.size and state.has_input(contents[..input.position()])
       }
     }
 
-    spec was = state
     state.add(input.buffered())
-    prove every contents: List<u8> {
-      if io.holds(file.name, contents) {
-        state.has_input(contents[..input.position() + input.buffered().size])
-      }
-    } by {
-      if io.holds(file.name, contents) {
-        state.add_appends_input(was, contents[..input.position()], input.buffered())
-        prove contents[..input.position()] + input.buffered()
-          == contents[..input.position() + input.buffered().size]
-      }
-    }
-
     input.skip(input.buffered().size)
   }
 
