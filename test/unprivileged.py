@@ -238,6 +238,35 @@ def another_users_folder_stops_the_run_and_loses_nothing():
     assert details("foreign/theirs/a") == details(stored) == own(0o600, LATE)
 
 
+def a_stop_at_another_users_writable_folder_keeps_its_time_and_its_pair():
+    for tree, folder in [("team", "lib"), ("team-top", ".")]:
+        make_file(f"{tree}/lib/a", 0o644, EARLY)
+        make_file(f"{tree}/index", 0o644, EARLY + 100)
+        os.symlink("./a", f"{tree}/lib/l")
+        os.chown(f"{tree}/{folder}", OTHER_USER, os.getgid())
+        os.chmod(f"{tree}/{folder}", 0o775)
+        os.utime(f"{tree}/{folder}", (EARLY, EARLY))
+
+        options = *rules(f"folder 775 {folder}"), "--pair", folder, "index"
+        ended = run(tree, *options)
+        assert ended.returncode == 1 and details(f"{tree}/{folder}")[1] == EARLY, ended
+        assert os.readlink(f"{tree}/lib/l") == "./a"
+
+        os.chown(f"{tree}/{folder}", os.getuid(), -1)
+        ended = run(tree, *options)
+        assert (ended.returncode, ended.stderr) == (0, "") and "target\tlib/l\t./a\ta\n" in ended.stdout
+        assert details(f"{tree}/{folder}") == own(0o775, EARLY)
+
+
+def a_folder_is_not_lent_write_permission_at_the_cost_of_its_set_group_id_bit():
+    make_file("grouped/d/a", 0o644)
+    os.symlink(os.path.abspath("grouped/d/a"), "grouped/d/link")
+    os.chown("grouped/d", -1, OTHER_USER)
+    os.chmod("grouped/d", 0o2555)
+    ended = run("grouped", *rules("folder 2555 d"))
+    assert ended.returncode == 1 and details("grouped/d")[0] == 0o2555, ended
+
+
 def a_stop_at_another_users_folder_leaves_hard_links_as_one_file():
     stored = share("parted/a", 0o600)
     os.mkdir("parted/theirs")
@@ -357,6 +386,8 @@ if IS_ROOT:
     another_users_source_stops_the_run_with_its_pair_in_order()
     another_users_folder_stops_the_run_and_loses_nothing()
     whatever_stops_a_run_the_next_ends_as_if_nothing_had()
+    a_stop_at_another_users_writable_folder_keeps_its_time_and_its_pair()
+    a_folder_is_not_lent_write_permission_at_the_cost_of_its_set_group_id_bit()
     a_stop_at_another_users_folder_leaves_hard_links_as_one_file()
     a_set_id_copy_with_another_owner_or_group_is_never_put_in_place()
     a_set_group_id_bit_that_linux_drops_stops_the_run()
