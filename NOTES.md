@@ -16,6 +16,7 @@
 9. A copy only gets a set-user-ID or set-group-ID bit if it has the original's owner and group.
 10. Each digest is that of the whole contents of the file at that path.
 11. Apart from the digests' field, the inventory is the same with `--digests` as without it.
+12. Short of a kill or a failing disk, a stopped run leaves no modification time later than it was, and lists each link that it rewrote.
 
 The owner has accepted these exceptions. Rules 1, 4 and 7 don't hold for the access times that README.md lists under Limits. Rule 6 doesn't hold for hard links that a kill parted, which the next run doesn't rejoin, or for the stale pairs and the links that stay, below.
 
@@ -39,7 +40,7 @@ The owner has accepted these exceptions. Rules 1, 4 and 7 don't hold for the acc
 - A pair can take a time from before the cutoff further back, even before 1970.
 - The cutoff is a whole second from 1970 to 9999.
 - A run is refused if a pair names something that isn't in the tree, the pairs form a circle, a folder can't be read, something is mounted in the tree, its standard output or error is a file in the tree, or a socket or device that has to be altered has a hard link outside.
-- A run stops partway at a file that this user may not alter, or a shared one that it can't read. It also stops at an attribute that it can't copy, such as a program's capabilities without privileges, or one whose name isn't UTF-8.
+- A run stops partway at a file that this user may not alter, or a shared one that it can't read. It stops before it adds or replaces a name in a folder whose time it may not set, even if it may write there. Any copy or new link adds a name to the top. It also stops at an attribute that it can't copy, such as a program's capabilities without privileges, or one whose name isn't UTF-8.
 - The name .normalize-tree-staging at the top is reserved for copies that aren't in place yet. The next run removes what a killed one left there, and stops if it holds anything else.
 - A pattern's `**` is two plain stars unless it's a whole name. A pattern isn't tidied, so `./bin`, `/bin` and `bin/` match nothing. A star never takes part of a character.
 - In a pattern, a backslash that begins no escape is malformed, as is `\x2f`.

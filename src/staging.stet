@@ -2,7 +2,9 @@
 // only then renamed into place. So each name has its old file or a whole new one at every moment.
 import file_details
 import io
+import unix { Metadata }
 import ./alter { NotAltered }
+import ./bookmark { Bookmark }
 import ./replicas
 import ./times
 import ./tree { Identity, Mode, Node, parent_of, staging_name }
@@ -84,12 +86,21 @@ fn is_staged_name(name: Str) -> Bool {
 // Adding or removing a name moves a folder's time. It's put back at once, and not at the end of the
 // run, since a run that stops early would leave the next one no way to know it.
 fn keeping_times(top: io.Folder, folder: Str, change: fn() fails io.Error) {
-  was = alter.look(top, folder)
+  var place = Bookmark.new(top)
+  name = place.go_to(folder)
+  was = alter.look(place.folder(), name)
+
+  // Whoever may write in a folder can move its time, but only its owner can put that back. So find
+  // out while there's nothing to put back.
+  set_times(place.folder(), name, was)
   change() catch e {
-    // A call that failed may still have made its change.
-    file_details.set_metadata(top, folder, modified: was.modified, accessed: was.accessed)
+    set_times(place.folder(), name, was)  // A call that failed may still have made its change.
     fail e
   }
 
-  file_details.set_metadata(top, folder, modified: was.modified, accessed: was.accessed)
+  set_times(place.folder(), name, was)
+}
+
+fn set_times(parent: io.Folder, name: Str, like: Metadata) {
+  file_details.set_metadata(parent, name, modified: like.modified, accessed: like.accessed)
 }
