@@ -50,7 +50,7 @@ The owner has accepted these exceptions. Rules 1, 4 and 7 don't hold for the acc
 - A list that names standard input's own pipe or file, as /dev/stdin does, counts as reading standard input.
 - Write permission is only lent to the folders that get a new link or copy, and to the top. A folder that's ruled sticky and writable by all, such as 1777, is kept from others' writes while a hard-linked file in it is altered. Both get their ruled modes at the end. A run that stops before then lists the mode that such a folder now has, if that isn't the one it had.
 - On a disk that can't be synced whole, a file that this user can't read isn't synced. If it's in a pair, the run stops before it moves a paired file.
-- A run stops if the system won't keep a ruled mode, as when a user without privileges asks for set-group-ID on a file of a group that they aren't in.
+- A run stops if the system won't keep a ruled mode, as when a user without privileges asks for set-group-ID on a file of a group that they aren't in. If a file or folder of such a group has that bit and is to keep it, the run stops before it sets any mode there, even to lend write permission.
 - Digests are read before anything is altered, so a file that a rule closes has one. A file that's closed to its owner is read at the end, if its new mode opens it, this user may set that, and it has no hard link outside. Any other file that can't be read gets the run refused, and so does that one in a dry run. Read permission is never lent.
 - A shared file isn't copied for its digest's sake, unless it's another user's and the run has no privileges. Without /proc, such a file gets the run refused if its access time moves and it needed no copy.
 - A file has no digest if it was replaced or resized since the scan, or is written while it's read.

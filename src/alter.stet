@@ -6,6 +6,7 @@ import unix { Metadata }
 import ./bookmark { Bookmark }
 import ./modes
 import ./report
+import ./rights
 import ./times { Time }
 import ./tree { Identity, Mode, Node }
 
@@ -36,6 +37,12 @@ pub fn set_mode(edit place: Bookmark, node: Node, mode: Mode) {
     now = look(place.folder(), name)
     if now.mode == mode { continue }
     confirm_own(now, node, path)
+
+    // Linux would drop the bit without a word, and this user could never put it back.
+    if (now.mode & mode & 0o2000) != 0 and not rights.keeps_set_group_id(now.group) {
+      fail NotAltered { path, reason: :rule_not_kept }
+    }
+
     file_details.set_metadata(place.folder(), name, mode: mode)
     if look(place.folder(), name).mode != mode {
       is_standard = mode == modes.standard(node.kind, node.mode)

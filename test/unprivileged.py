@@ -266,6 +266,15 @@ def a_folder_is_not_lent_write_permission_at_the_cost_of_its_set_group_id_bit():
     ended = run("grouped", *rules("folder 2555 d"))
     assert ended.returncode == 1 and details("grouped/d")[0] == 0o2555, ended
 
+    # The bit is safe with privileges, and for a member of the group.
+    command = [os.environ["PROGRAM"], "grouped", "--cutoff", str(CUTOFF), *rules("folder 2555 d")]
+    member = {"preexec_fn": drop_capabilities}
+    for who in [{}, {"group": OTHER_USER, **member}, {"extra_groups": [OTHER_USER], **member}]:
+        os.remove("grouped/d/link")
+        os.symlink("./a", "grouped/d/link")
+        ended = subprocess.run(command, capture_output=True, **who)
+        assert ended.returncode == 0 and details("grouped/d")[0] == 0o2555, ended
+
 
 def a_stop_at_another_users_folder_leaves_hard_links_as_one_file():
     stored = share("parted/a", 0o600)
