@@ -1,8 +1,10 @@
 #!/usr/bin/env python3
 # After SIGTERM or Ctrl-C, a run gives its whole report with 0, or all of its changes with 1.
+import fcntl
 import os
 import signal
 import subprocess
+import time
 
 CUTOFF = 1_700_000_000
 LATE = CUTOFF + 1000
@@ -43,9 +45,69 @@ def a_signal_after_the_last_step_waits_for_the_report():
         assert tool.returncode == 0 and report == expected, (tool.returncode, len(report))
 
 
+def check_ending(tool, printed, report):
+    """A run that stopped has to list just the files that got their time."""
+    altered = [path for path in PATHS if os.stat(f"tree/{path}").st_mtime != LATE]
+    lines = [f"modified\t{path}\t2023-11-14T22:30:00Z\t2023-11-14T22:13:20Z\n" for path in altered]
+    changes = "".join(["Changes\n", *lines]).encode()
+    assert (tool.returncode, printed) in [(0, report), (1, changes)], (tool.returncode, len(printed))
+
+
+def start_on_rules(*options):
+    """Returns once the program is reading its rules, which are more than a pipe holds."""
+    tool = start("--rules", "-", *options)
+    tool.stdin.write(b"#\n" * 100_000)
+    return tool
+
+
+def a_signal_may_come_at_any_moment():
+    for options in [[], ["--digests"], ["--digests", "--dry-run"]]:
+        report = whole_report(*options)
+        make_late()
+        began = time.monotonic()
+        start_on_rules(*options).communicate()
+        whole_run = time.monotonic() - began
+
+        for tenths in range(11):
+            make_late()
+            with start_on_rules(*options) as tool:
+                tool.stdin.close()
+                time.sleep(whole_run * tenths / 10)
+                tool.send_signal(STOPS[tenths % 2])
+                printed = tool.stdout.readall()
+            check_ending(tool, printed, report)
+
+
+def a_signal_ends_a_wait_for_input_or_for_another_run():
+    make_late()
+    other_run = os.open("tree", os.O_RDONLY)
+    fcntl.flock(other_run, fcntl.LOCK_EX)
+    for stop in STOPS:
+        for has_all_input in [False, True]:
+            with start_on_rules() as tool:
+                if has_all_input:
+                    tool.stdin.close()
+                    time.sleep(0.2)
+                tool.send_signal(stop)
+                assert (tool.wait(60), tool.stdout.readall()) == (1, b"Changes\n"), tool
+    os.close(other_run)
+
+
+def a_second_ctrl_c_ends_a_report_that_nobody_reads():
+    with start() as tool:
+        tool.stdout.read(1)
+        tool.send_signal(signal.SIGINT)
+        time.sleep(2)
+        tool.send_signal(signal.SIGINT)
+        assert tool.wait(60) == -signal.SIGINT
+
+
 for path in PATHS:
     os.makedirs(f"tree/{os.path.dirname(path)}", exist_ok=True)
     os.mknod(f"tree/{path}")
 whole_report()  # From now on, only the files' times need a change.
 
 a_signal_after_the_last_step_waits_for_the_report()
+a_signal_may_come_at_any_moment()
+a_signal_ends_a_wait_for_input_or_for_another_run()
+a_second_ctrl_c_ends_a_report_that_nobody_reads()
