@@ -17,6 +17,7 @@
 10. Each digest is that of the whole contents of the file at that path.
 11. Apart from the digests' field, the inventory is the same with `--digests` as without it.
 12. Short of a kill or a failing disk, a stopped run leaves no modification time later than it was, and lists each link that it rewrote.
+13. After one SIGTERM or Ctrl-C, a run prints its whole report and exits with 0, or its whole list of changes and exits with 1.
 
 The owner has accepted these exceptions. Rules 1, 4 and 7 don't hold for the access times that README.md lists under Limits. Rule 6 doesn't hold for hard links that a kill parted, which the next run doesn't rejoin, or for the stale pairs and the links that stay, below.
 
@@ -54,3 +55,5 @@ The owner has accepted these exceptions. Rules 1, 4 and 7 don't hold for the acc
 - Digests are read before anything is altered, so a file that a rule closes has one. A file that's closed to its owner is read at the end, if its new mode opens it, this user may set that, and it has no hard link outside. Any other file that can't be read gets the run refused, and so does that one in a dry run. Read permission is never lent.
 - A shared file isn't copied for its digest's sake, unless it's another user's and the run has no privileges. Without /proc, such a file gets the run refused if its access time moves and it needed no copy.
 - A file has no digest if it was replaced or resized since the scan, or is written while it's read.
+- A signal that comes before anything is altered, as in a dry run, gives an empty list of changes and 1. It ends a wait for input or for the tree's lock, but lets the scan and the planning finish.
+- SIGHUP is treated like SIGTERM, except that a run which it stops ends by that signal once the list is printed. A second SIGTERM or SIGHUP changes nothing.

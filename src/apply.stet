@@ -1,11 +1,13 @@
 // Carries out a plan on the disk.
 import io
 import sockets { SignalQueue }
-import unix { FileControl, SignalKind }
+import tasks
+import unix { FileControl }
 import ./alter
 import ./bookmark { Bookmark }
 import ./clamp { Pair }
 import ./digests { Digests }
+import ./interruption { stop_if_asked }
 import ./plan { Action, Plan, Replacement, Step }
 import ./staging { Staging }
 import ./tree { Node, Tree }
@@ -13,12 +15,6 @@ import ./tree { Node, Tree }
 pub data Progress {
   done: Plan = Plan {},
   altering: Size? = none,  // the node that's being altered, which a failure may leave half done
-}
-
-pub data Interrupted { signal: SignalKind }
-
-pub Interrupted is Shown {
-  fn text(self) -> LogLine { "it was interrupted" }
 }
 
 // Stops at the first failure, since going on could put a pair out of order. A signal to stop is
@@ -31,6 +27,7 @@ pub fn carry_out(
   pairs: [Pair],
   edit progress: Progress,
   edit digests: Digests?,
+  signals: SignalQueue,
 ) {
   // A run that finishes has done all of the plan.
   claim if succeeds and old progress.done == Plan {} { progress.done == plan }
@@ -50,10 +47,10 @@ pub fn carry_out(
         and (plan.replacements.is_empty() or Run.replace_all returned _))
   }
 
-  sockets.receive_signals([:int, :term, :hup], signals => {
+  tasks.uncanceled(forever, () => {
     run = Run { top, signals, pairs }
     if edit digests is some(wanted) {
-      wanted.read_before(top, tree, plan, () => run.stop_if_asked())
+      wanted.read_before(top, tree, plan, () => stop_if_asked(signals))
     }
 
     run.take_steps(tree, plan.folder_modes, edit progress.done.folder_modes, edit progress.altering)
@@ -79,7 +76,7 @@ pub fn carry_out(
 
     run.take_steps(tree, plan.details, edit progress.done.details, edit progress.altering)
     run.take_steps(tree, plan.final_modes, edit progress.done.final_modes, edit progress.altering)
-    if edit digests is some(wanted) { wanted.read_after(top, tree, () => run.stop_if_asked()) }
+    if edit digests is some(wanted) { wanted.read_after(top, tree, () => stop_if_asked(signals)) }
 
     // Even a run with nothing to do syncs, since an earlier one may have been killed before it did.
     sync(top, tree, [])
@@ -121,10 +118,6 @@ fn can_read(top: io.Folder, path: Str) -> Bool {
 
 type Run { top: read io.Folder, signals: read SignalQueue, pairs: [Pair] }
 
-fn Run.stop_if_asked(self) {
-  if @signals.next(wait: 0s) is some(signal) { fail Interrupted { signal } }
-}
-
 fn Run.replace_all(self, edit tree: Tree, replacements: [Replacement], edit progress: Progress) {
   // Each replacement is made from its own node, with the target and the mode that were planned.
   claim before Staging.add(_, _, number, node, target, mode) {
@@ -161,7 +154,7 @@ fn Run.replace_all(self, edit tree: Tree, replacements: [Replacement], edit prog
 
   staged = staging.create(@top)
   for number, replacement in replacements {
-    @stop_if_asked()
+    stop_if_asked(@signals)
     node = tree.nodes[replacement.node]
     staged.add(@top, number, node, replacement.new_target else node.target, replacement.new_mode)
   }
@@ -169,7 +162,7 @@ fn Run.replace_all(self, edit tree: Tree, replacements: [Replacement], edit prog
   staged.sync()
 
   for number, replacement in replacements {
-    @stop_if_asked()
+    stop_if_asked(@signals)
     progress.altering = replacement.node
     edit node = tree.nodes[replacement.node]
     node.identity = staged.put_in_place(@top, number, node)
@@ -211,7 +204,7 @@ fn Run.take_steps(self, tree: Tree, steps: [Step], edit done: List<Step>, edit a
     invariant steps_begun() == at and has_no_step_failed() and done == old done + steps[..at]
     invariant sync never failed and sync.calls.size == steps[..at].count(step => step.syncs_first)
 
-    @stop_if_asked()
+    stop_if_asked(@signals)
     if step.syncs_first { sync(@top, tree, @pairs) }
     altering = step.node
     node = tree.nodes[step.node]

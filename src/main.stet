@@ -4,10 +4,13 @@ import cli
 import error
 import io
 import settings
+import sockets { SignalQueue }
+import tasks
 import unix { Metadata }
 import ./apply
 import ./cutoff { Cutoff }
 import ./digests { Digests, NoDigest, foresee_reading }
+import ./interruption { Interrupted }
 import ./links
 import ./lists
 import ./locate { Site }
@@ -60,7 +63,7 @@ fn confirm_one_reader(options: Options, edit unread: List<Metadata>) {
 }
 
 // It only fails before it has altered anything. From then on, it returns an exit code.
-fn run(options: Options) -> u8 {
+fn run(options: Options, signals: SignalQueue) -> u8 {
   claim if options.dry_run or fails { apply.carry_out never called }
 
   // The plan is made from the given cutoff, and from the pairs and links of the tree that it's for.
@@ -89,7 +92,7 @@ fn run(options: Options) -> u8 {
   claim before report.inventory(_, shown) { (shown is not none) == options.digests }
 
   // What's carried out is the plan that was made for this tree.
-  claim before apply.carry_out(_, altered, carried_out, _, _, _) {
+  claim before apply.carry_out(_, altered, carried_out, _, _, _, _) {
     last plan.make(given, _, _, _, _) returned made
       and identical(given, altered)
       and made == carried_out
@@ -125,6 +128,9 @@ fn run(options: Options) -> u8 {
   found_pairs = pairs.find(site, tree, declared, edit warnings)
   new_targets = links.new_targets(site, tree, edit warnings)
   planned = plan.make(tree, latest, found_pairs, new_targets, new_modes)
+
+  // Ctrl-C may also have ended the program that was writing a list, so even a dry run stops.
+  interruption.stop_if_asked(signals)
   for warning in warnings { io.print_error("normalize-tree: warning: {warning}") }
 
   var digests: Digests? = if options.digests { Digests {} } else { none }
@@ -132,14 +138,20 @@ fn run(options: Options) -> u8 {
     if edit digests is some(wanted) { wanted.read_only(top, tree) }
   } else {
     var progress = apply.Progress {}
-    apply.carry_out(top, edit tree, planned, found_pairs, edit progress, edit digests) catch e {
+    apply.carry_out(
+      top,
+      edit tree,
+      planned,
+      found_pairs,
+      edit progress,
+      edit digests,
+      signals,
+    ) catch e {
       if e is NoDigest(_) and progress == apply.Progress {} {
         return io.report(refused, "normalize-tree: {e}")
       }
 
-      _ = print(report.changes(tree, progress.done, progress.altering))
-      if e is apply.Interrupted(stop) { Signals.exit_with_signal(stop.signal) }
-      return io.report(unfinished, "normalize-tree: stopped before the end: {e}")
+      return report_stop(report.changes(tree, progress.done, progress.altering), "{e}")
     }
   }
 
@@ -147,9 +159,14 @@ fn run(options: Options) -> u8 {
   print("{report.inventory(planned.outcome(tree), digests)}\n{changes}")
 }
 
-// Returns the exit code.
+fn report_stop(changes: Str, why: LogLine) -> u8 {
+  _ = print(changes)
+  io.report(unfinished, "normalize-tree: stopped before the end: {why}")
+}
+
+// Returns the exit code. A signal doesn't cut it short.
 fn print(text: Str) -> u8 {
-  io.write_stdout(text) catch e {
+  tasks.uncanceled(forever, () => io.write_stdout(text)) catch e {
     return io.report(output_lost, "normalize-tree: the report was lost: {e}")
   }
 
@@ -158,5 +175,11 @@ fn print(text: Str) -> u8 {
 
 fn main() -> u8 {
   options = cli.read<Options>("normalize-tree") catch e { return cli.report(e) }
-  run(options) catch e { io.report(refused, "normalize-tree: {e}") }
+  interruption.holding_signals(signals => run(options, signals) catch e {
+    if e is Interrupted(_) or tasks.is_canceled() {
+      report_stop(report.changes_heading, "{Interrupted {}}")
+    } else {
+      io.report(refused, "normalize-tree: {e}")
+    }
+  })
 }

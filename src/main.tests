@@ -1,5 +1,6 @@
 // These tests run the real main on a simulated machine, where the tree is /t.
 import system { FileTime }
+import unix
 import server/scenarios {
   CommandResult, becomes_true, check_concurrent, main_host, run_command, set_disk_fault,
   start_command,
@@ -430,8 +431,9 @@ test "a signal stops the run between steps, and what it had altered is listed" w
     set_disk_fault(:slow(1s))
     process = start_command(normalize)
     expect becomes_true(1h, () => details("t/d").mode == 0o755)
-    process.signal(:term)
-    expect process.wait_for_exit(1h) == 143
+    signal: unix.SignalKind = each(:term, :int, :hup)
+    process.signal(signal)
+    expect process.wait_for_exit(1h) == if signal is :hup { 129 } else { 1 }
     expect process.stdout() == "Changes\nmode\td\t0700\t0755\n"
     expect paths_in("t") == ["t", "t/cache", "t/d", "t/d/link", "t/d/shared", "t/source"]
   })

@@ -39,6 +39,8 @@ fn inventory_line(path: Str, node: Node, digest: Str) -> Text {
   "{node.kind.name}\t{mode}\t{time}\t{size}\t{digest}{path_text(path)}{ending}\n"
 }
 
+pub const changes_heading = "Changes\n"
+
 // Lists what `done` altered in `tree`, sorted by path. The node `failed` may be half done.
 pub fn changes(tree: Tree, done: Plan, failed: Size? = none) -> Text {
   var by_node = List.filled(tree.nodes.size, List<Change>())
@@ -72,7 +74,7 @@ pub fn changes(tree: Tree, done: Plan, failed: Size? = none) -> Text {
 
   if failed is some(node) { by_node[node].push(Change { what: "failed" }) }
 
-  var text = "Changes\n"
+  var text: Text = changes_heading
   if done.removes_leftover { text.add("removed\t{staging_name}\n") }
   for path, index in tree.by_path {
     for change in by_node[index] {

@@ -2,7 +2,6 @@
 # Takes the digest of a file whose size doesn't fit in 32 bits, and stops a run as it reads.
 import hashlib
 import os
-import signal
 import subprocess
 
 MEBIBYTE = 1 << 20
@@ -44,5 +43,5 @@ if was_read("probe"):  # Some disks keep no access times.
             pass
         tool.terminate()
         report, _ = tool.communicate()
-    assert (tool.returncode, report) == (-signal.SIGTERM, "Changes\n"), (tool.returncode, report)
+    assert (tool.returncode, report) == (1, "Changes\n"), (tool.returncode, report)
     assert not any(map(was_read, paths))

@@ -15,6 +15,8 @@ PATHS = sorted(f"{number // 100}/{number:0100}" for number in range(10_000))
 def make_late():
     for path in PATHS:
         os.utime(f"tree/{path}", (5, LATE))
+    for folder in [".", *range(100)]:  # A run that stopped may have left their access times late.
+        os.utime(f"tree/{folder}", (5, 5))
 
 
 def start(*options):
