@@ -147,6 +147,21 @@ test "the cutoff comes from --cutoff, or else from SOURCE_DATE_EPOCH" with scena
   })
 }
 
+test "any run is refused while FAKEROOTKEY is set and not empty" with scenarios {
+  with_tree(() => {
+    untidy_tree()
+    key = "FAKEROOTKEY={each("1234", "0", "false", "' '")}"
+    arguments = "{normalize} {each("", "--dry-run")} {each("", "--digests")}"
+    changes_before = main_host().edit_disk(disk => disk.changes_tried)
+    expect run_command("{key} {arguments}")
+      == refusal("it can't run under fakeroot, where tar would see other details than it does")
+
+    expect main_host().edit_disk(disk => disk.changes_tried) == changes_before
+    expect run_command("{key} --help") == run_command("--help")
+    expect run_command("FAKEROOTKEY= {arguments}").exit_code == 0
+  })
+}
+
 test "a file with a hard link outside gets one copy for all its names in the tree" with scenarios {
   with_tree(() => {
     file("store", "contents", mode: 0o444)
