@@ -40,7 +40,7 @@ The owner has accepted these exceptions. Rules 1, 4 and 7 don't hold for the acc
 - A pair's path is followed through links, and may name a folder. Only modification times are kept in order. Two names of one file are no pair, and are ignored.
 - A pair can take a time from before the cutoff further back, even before 1970.
 - The cutoff is a whole second from 1970 to 9999.
-- A run is refused if a pair names something that isn't in the tree, the pairs form a circle, a folder can't be read, something is mounted in the tree, its standard output or error is a file in the tree, or a socket or device that has to be altered has a hard link outside.
+- A run is refused if FAKEROOTKEY is set and not empty, a pair names something that isn't in the tree, the pairs form a circle, a folder can't be read, something is mounted in the tree, its standard output or error is a file in the tree, or a socket or device that has to be altered has a hard link outside.
 - A run stops partway at a file that this user may not alter, or a shared one that it can't read. It stops before it adds or replaces a name in a folder whose time it may not set, even if it may write there. Any copy or new link adds a name to the top. It also stops at an attribute that it can't copy, such as a program's capabilities without privileges, or one whose name isn't UTF-8.
 - The name .normalize-tree-staging at the top is reserved for copies that aren't in place yet. The next run removes what a killed one left there, and stops if it holds anything else.
 - A pattern's `**` is two plain stars unless it's a whole name. A pattern isn't tidied, so `./bin`, `/bin` and `bin/` match nothing. A star never takes part of a character.

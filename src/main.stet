@@ -53,6 +53,14 @@ fn cutoff_from_environment() -> Cutoff {
   cutoff.parse(text) else fail error.other("SOURCE_DATE_EPOCH has to be whole seconds since 1970")
 }
 
+// fakeroot keeps modes and owners of its own, which it shows through the C library. This program
+// asks the kernel itself, so its inventory wouldn't be what gets packed.
+fn confirm_not_under_fakeroot() {
+  if Env.get("FAKEROOTKEY") is some(key) and not key.is_empty() {
+    fail error.other("it can't run under fakeroot, where tar would see other details than it does")
+  }
+}
+
 // Whichever option read standard input first would leave nothing for the next.
 fn confirm_one_reader(options: Options, edit unread: List<Metadata>) {
   readers = options.rules.count(list => lists.is_stdin(list, edit unread))
@@ -105,6 +113,7 @@ fn run(options: Options, signals: SignalQueue) -> u8 {
     apply.carry_out,
   ]
 
+  confirm_not_under_fakeroot()
   latest = (options.cutoff else cutoff_from_environment()).time()
   var unread = List<Metadata>()
   confirm_one_reader(options, edit unread)
