@@ -345,10 +345,10 @@ def files_have_digests_if_they_can_be_read_before_or_after():
 
 def another_users_file_is_not_left_late_for_its_digest():
     make_file("unhashed/theirs", 0o644, EARLY, OTHER_USER)
-    ended = run("unhashed", "--digests")
-    assert (ended.returncode, ended.stdout) == (2, "") and "theirs: its digest" in ended.stderr, ended
-    assert os.stat("unhashed/theirs").st_atime == EARLY
-    check_digests(run("unhashed", "--digests", "--dry-run"), "theirs")
+    for options in [[], ["--dry-run"]]:
+        ended = run("unhashed", "--digests", *options)
+        assert (ended.returncode, ended.stdout) == (2, "") and "theirs: its digest" in ended.stderr, ended
+        assert os.stat("unhashed/theirs").st_atime == EARLY
 
 
 def another_users_closed_file_is_refused_before_anything_is_altered():
@@ -364,14 +364,17 @@ def another_users_shared_file_is_only_copied_for_its_digest_without_privileges()
     stored = share("lent/theirs", 0o644, OTHER_USER)
     os.utime(stored, (EARLY, EARLY))
     command = [os.environ["PROGRAM"], "lent", "--cutoff", str(CUTOFF), "--digests"]
-    check_digests(subprocess.run(command, capture_output=True, text=True), "theirs")
-    assert os.path.samefile(stored, "lent/theirs") and os.stat(stored).st_atime == EARLY
+    for options in [[], ["--dry-run"]]:
+        check_digests(subprocess.run(command + options, capture_output=True, text=True), "theirs")
+        assert os.path.samefile(stored, "lent/theirs") and os.stat(stored).st_atime == EARLY
 
-    for options in [["--dry-run"], []]:
-        os.utime(stored, (EARLY, EARLY))
-        ended = run("lent", "--digests", *options)
-        check_digests(ended, "theirs")
-        assert ended.stdout.endswith("\ncopied\ttheirs\n"), ended
+    ended = run("lent", "--digests", "--dry-run")
+    assert (ended.returncode, ended.stdout) == (2, "") and "theirs: its digest" in ended.stderr, ended
+    assert os.stat(stored).st_atime == EARLY
+
+    ended = run("lent", "--digests")
+    check_digests(ended, "theirs")
+    assert ended.stdout.endswith("\ncopied\ttheirs\n"), ended
     assert changes_by("lent", "--digests") == [] and os.stat("lent/theirs").st_atime == EARLY
 
 

@@ -1,0 +1,63 @@
+#!/usr/bin/env python3
+# Taking digests leaves no late access time, in the tree or outside it.
+import os
+import subprocess
+
+CUTOFF = 1_700_000_000
+EARLY = 1_600_000_000
+MEBIBYTE = 1 << 20
+
+
+def start(tree, *options):
+    command = [os.environ["PROGRAM"], tree, "--cutoff", str(CUTOFF), *options]
+    return subprocess.Popen(command, stdout=subprocess.PIPE, text=True)
+
+
+def changes_by(tool):
+    report, _ = tool.communicate(timeout=120)
+    assert tool.returncode == 0, tool
+    return report.split("\nChanges\n")[1].splitlines()
+
+
+def build(trees, sizes, time=EARLY):
+    """The trees share their files, as after `cp -al`. Returns the files' names."""
+    names = [str(number) for number in range(len(sizes))]
+    for tree in trees:
+        os.makedirs(tree)
+    for name, size in zip(names, sizes):
+        with open(f"{trees[0]}/{name}", "wb") as file:
+            file.truncate(size)
+        os.chmod(f"{trees[0]}/{name}", 0o644)
+        os.utime(f"{trees[0]}/{name}", (time, time))
+        for tree in trees[1:]:
+            os.link(f"{trees[0]}/{name}", f"{tree}/{name}")
+    return names
+
+
+def check_times(tree, names, changes):
+    """A file keeps its own time, unless the run took that as late and listed it."""
+    listed = [line.split("\t")[1] for line in changes if line.startswith("accessed\t")]
+    for name in names:
+        accessed = os.stat(f"{tree}/{name}").st_atime
+        assert accessed == (CUTOFF if name in listed else EARLY), (tree, name, accessed)
+
+
+def two_runs_at_once_leave_shared_files_their_times():
+    for attempt in range(3):
+        trees = [f"pair{attempt}/one", f"pair{attempt}/two"]
+        names = build(trees, [MEBIBYTE] * 200)
+        changes = [changes_by(tool) for tool in [start(tree, "--digests") for tree in trees]]
+        for tree, listed in zip(trees, changes):
+            check_times(tree, names, listed)
+
+
+def a_dry_run_gives_the_next_run_nothing_to_copy():
+    build(["dry/t", "dry/s"], [1], 1000)
+    changes_by(start("dry/t", "--dry-run", "--digests"))
+    assert os.stat("dry/s/0").st_atime == 1000
+    changes_by(start("dry/t"))
+    assert os.path.samefile("dry/t/0", "dry/s/0")
+
+
+two_runs_at_once_leave_shared_files_their_times()
+a_dry_run_gives_the_next_run_nothing_to_copy()
