@@ -1,7 +1,11 @@
 #!/usr/bin/env python3
 # Taking digests leaves no late access time, in the tree or outside it.
+import fcntl
+import itertools
 import os
+import random
 import subprocess
+import time
 
 CUTOFF = 1_700_000_000
 EARLY = 1_600_000_000
@@ -19,7 +23,7 @@ def changes_by(tool):
     return report.split("\nChanges\n")[1].splitlines()
 
 
-def build(trees, sizes, time=EARLY):
+def build(trees, sizes, dated=EARLY):
     """The trees share their files, as after `cp -al`. Returns the files' names."""
     names = [str(number) for number in range(len(sizes))]
     for tree in trees:
@@ -28,7 +32,7 @@ def build(trees, sizes, time=EARLY):
         with open(f"{trees[0]}/{name}", "wb") as file:
             file.truncate(size)
         os.chmod(f"{trees[0]}/{name}", 0o644)
-        os.utime(f"{trees[0]}/{name}", (time, time))
+        os.utime(f"{trees[0]}/{name}", (dated, dated))
         for tree in trees[1:]:
             os.link(f"{trees[0]}/{name}", f"{tree}/{name}")
     return names
@@ -59,5 +63,39 @@ def a_dry_run_gives_the_next_run_nothing_to_copy():
     assert os.path.samefile("dry/t/0", "dry/s/0")
 
 
+def any_runs_may_read_the_same_files_at_once(seed):
+    """Each run takes digests, copies every file, or does both, and dry ones may share a tree."""
+    noise = random.Random(seed)
+    store, *trees = [f"{seed}/{name}" for name in ["store", "one", "two", "three"]]
+    names = build([store, *trees], noise.choices([0, 1000, MEBIBYTE, 30 * MEBIBYTE], k=8))
+    with open("copy", "w") as rules:
+        rules.write("file\t444\t*\n")
+
+    runs = []
+    for tree in trees:
+        options = noise.choice(["--digests", "--rules copy", "--digests --rules copy", "--digests -n"])
+        is_dry = options.endswith("-n")
+        for _ in range(2 if is_dry else 1):
+            runs.append((tree, is_dry, start(tree, *options.split())))
+            time.sleep(noise.choice([0, 0.01, 0.05]))
+
+    changes = [changes_by(tool) for _, _, tool in runs]
+    for (tree, is_dry, _), listed in zip(runs, changes):
+        check_times(tree, names, [] if is_dry else listed)
+    check_times(store, names, [])
+
+
+def another_programs_lock_on_a_file_holds_no_run_up():
+    names = build(["locked/t", "locked/s"], [1] * 4)
+    files = [open(f"locked/s/{name}", "r+") for name in names]
+    locks = itertools.product([fcntl.flock, fcntl.lockf], [fcntl.LOCK_SH, fcntl.LOCK_EX])
+    for file, (lock, kind) in zip(files, locks):
+        lock(file, kind)
+    check_times("locked/t", names, changes_by(start("locked/t", "--digests")))
+
+
 two_runs_at_once_leave_shared_files_their_times()
 a_dry_run_gives_the_next_run_nothing_to_copy()
+for seed in range(int(os.environ.get("SEEDS", 12))):
+    any_runs_may_read_the_same_files_at_once(seed)
+another_programs_lock_on_a_file_holds_no_run_up()

@@ -53,6 +53,7 @@ def check_ending(tool, printed, report):
     lines = [f"modified\t{path}\t2023-11-14T22:30:00Z\t2023-11-14T22:13:20Z\n" for path in altered]
     changes = "".join(["Changes\n", *lines]).encode()
     assert (tool.returncode, printed) in [(0, report), (1, changes)], (tool.returncode, len(printed))
+    assert all(os.stat(f"tree/{path}").st_atime == 5 for path in PATHS)
 
 
 def start_on_rules(*options):
