@@ -18,12 +18,14 @@
 11. Apart from the digests' field, the inventory is the same with `--digests` as without it.
 12. Short of a kill or a failing disk, a stopped run leaves no modification time later than it was, and lists each link that it rewrote.
 13. After one SIGTERM or Ctrl-C, a run prints its whole report and exits with 0, or its whole list of changes and exits with 1.
+14. Taking digests leaves no late access time after a run that exits with 0, except outside, on another user's file that's copied.
 
 The owner has accepted these exceptions. Rules 1, 4 and 7 don't hold for the access times that README.md lists under Limits. Rule 6 doesn't hold for hard links that a kill parted, which the next run doesn't rejoin, or for the stale pairs and the links that stay, below.
 
 ## Other rules
 - The times that count are the two that Linux lets a program set: modified and accessed. So reading a normalized tree gives the next run access times to pull back.
 - A shared file's access time is put back after it's copied or read for its digest. That's the one write to a file that has names outside.
+- Runs take turns to read a file, by an fcntl lock on its byte 2^62 - 1. A run waits for that as long as it takes, and so does a signal. It doesn't wait for another program's flock, or its lock on the whole file.
 - A tied pair that has to move ends with the source earlier. A tie that needn't move stays.
 - A generated file that's older than its source stays older, with a warning. So two builds that wrote a pair in opposite orders differ.
 - Without a rule, set-user-ID programs and private files get the standard mode: 4755 becomes 755 and 600 becomes 644, and both are listed.

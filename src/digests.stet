@@ -2,11 +2,13 @@
 import file_details
 import io
 import sha256 { Sha256 }
-import system { FileTime, FsError }
+import system { Disk, FsError }
+import ./access_times
 import ./alter
 import ./plan { Plan }
 import ./report
 import ./rights { Rights }
+import ./times
 import ./tree { Identity, Node, Tree }
 
 pub type Digest = [u8; 32]
@@ -121,29 +123,37 @@ fn read_and_put_back(
   claim if succeeds { was_read_from(top, node, result) }
 
   // It writes nothing but an access time that the file was seen to have.
-  claim never uses files except [files.read, file_details.set_metadata]
+  claim never uses files except [files.read, Disk.lock, file_details.set_metadata]
   claim before file_details.set_metadata(_, _, mode, modified, accessed, user, group) {
     mode is none
       and modified is none
       and user is none
       and group is none
-      and any file_details.metadata_of(_) returned seen { accessed == seen.accessed }
+      and (accessed == times.to_file_time(node.accessed)
+        or any file_details.metadata_of(_) returned seen { accessed == seen.accessed })
+  }
+
+  // It neither reads nor writes until it has its turn, and the time that it writes is that turn's.
+  claim before digest_of(_, _) { access_times.before_reading returned _ }
+  claim before file_details.set_metadata(_, _, _, _, accessed) {
+    last access_times.before_reading returned own and accessed == own
   }
 
   file = top.open(node.path())
-  was = file_details.metadata_of(file)
+  owner = file_details.metadata_of(file).user
+  accessed = access_times.before_reading(file, node)
 
   // Another user's file would be left with a late time, so try setting that before it has moved.
-  if not gets_copy and not allowed.covers(was.user) and not set_access_time(file, was.accessed) {
+  if not gets_copy and not allowed.covers(owner) and not access_times.set(file, accessed) {
     fail NoDigest { path: node.path(), cause: :access_time }
   }
 
   digest = digest_of(file, node) catch e {
-    _ = put_back_access_time(file, was.accessed)
+    _ = access_times.put_back(file, accessed)
     fail e
   }
 
-  if not put_back_access_time(file, was.accessed) and not gets_copy {
+  if not access_times.put_back(file, accessed) and not gets_copy {
     fail NoDigest { path: node.path(), cause: :access_time }
   }
 
@@ -218,19 +228,4 @@ spec fn was_read_from(top: io.Folder, node: Node, digest: Digest) -> Bool {
       file.name == opened.name and given == node and got == digest
     }
   }
-}
-
-// Returns false if the time has moved, and this user may not set it.
-fn put_back_access_time(file: io.File, accessed: FileTime) -> Bool {
-  file_details.metadata_of(file).accessed == accessed or set_access_time(file, accessed)
-}
-
-// Returns false if this user may not. A read-only disk needs nothing, since no time moves there.
-fn set_access_time(file: io.File, accessed: FileTime) -> Bool {
-  file_details.set_metadata(file, accessed: accessed) catch e {
-    if e.reason is :denied { return false }
-    if e.reason is not :read_only { fail e }
-  }
-
-  true
 }

@@ -1,4 +1,4 @@
-import system { FakeDisk }
+import system { FakeDisk, FileTime }
 import ./fixtures { details, early, file, folder, set_time }
 import ./scan
 

@@ -1,5 +1,7 @@
-import system { FakeDisk }
-import ./fixtures { contents, details, early, file, folder, hard_link, late, paths_in, set_time }
+import system { FakeDisk, FileTime }
+import ./fixtures {
+  contents, details, early, file, folder, hard_link, late, link, paths_in, set_time,
+}
 import ./scan
 
 with Fs, Disk, FileInfo, FileControl = FakeDisk.new()
@@ -64,6 +66,18 @@ test "a copy that's to be set-ID has to keep the original's owner and group" {
   file_details.chown("/store", user, group)
   Fs.user = 7  // Only root can give a file away, or to a group that it isn't in.
   expect stage(each(0o4755, 0o2755)) fails NotAltered { reason: :owner_not_kept, .. }
+}
+
+test "a shared link keeps the access time that another run has put back since the scan" {
+  folder("t")
+  link("store", "x")
+  hard_link("t/a", "store")
+  set_time("store", late)
+  top = io.Folder.open_to_edit("/t")
+  node = copy scan.read_tree(top).nodes[1]
+  set_time("store", early)
+  create(top).add(top, 0, node, "x", 0o777)
+  expect details("store").accessed == FileTime.from_seconds(early)
 }
 
 test is_staged_name {
