@@ -1,8 +1,7 @@
 # Notes
 
 ## Open questions
-- **Should a dry run with `--digests` put back the access times that its reading moves?** No, since a dry run makes no call that changes a file, and Stet can't read one without moving that time. So the accepted exception for a dry run now reaches every regular file, and the next real run copies the shared ones. The alternative is a dry run that writes those times back.
-- **Should `--digests` read another user's file, whose access time it can't put back?** Not in a real run, which is refused, since rule 1 outranks the option. If the file has a hard link outside, it's read and gets its own copy. The alternative is one more exception to rule 1.
+None.
 
 ## Rules that must always hold
 1. No time ends up later than the cutoff, or later than it was.
@@ -55,7 +54,10 @@ The owner has accepted these exceptions. Rules 1, 4 and 7 don't hold for the acc
 - On a disk that can't be synced whole, a file that this user can't read isn't synced. If it's in a pair, the run stops before it moves a paired file.
 - A run stops if the system won't keep a ruled mode, as when a user without privileges asks for set-group-ID on a file of a group that they aren't in. If a file or folder of such a group has that bit and is to keep it, the run stops before it sets any mode there, even to lend write permission.
 - Digests are read before anything is altered, so a file that a rule closes has one. A file that's closed to its owner is read at the end, if its new mode opens it, this user may set that, and it has no hard link outside. Any other file that can't be read gets the run refused, and so does that one in a dry run. Read permission is never lent.
-- A shared file isn't copied for its digest's sake, unless it's another user's and the run has no privileges. Without /proc, such a file gets the run refused if its access time moves and it needed no copy.
+- A shared file isn't copied for its digest's sake, unless it's another user's and the run has no privileges.
+- A dry run puts back the access time of each file that it reads for a digest, and writes nothing else. So with `--digests` it waits for other dry runs on its tree too.
+- Without privileges, `--digests` is refused at another user's file before that's read, except on a read-only disk, or if a real run can copy the file because it has a hard link outside.
+- Without /proc, root is taken to have privileges, and other users none.
 - A file has no digest if it was replaced or resized since the scan, or is written while it's read.
 - A signal that comes before anything is altered, as in a dry run, gives an empty list of changes and 1. It ends a wait for input or for the tree's lock, but lets the scan and the planning finish.
 - SIGHUP is treated like SIGTERM, except that a run which it stops ends by that signal once the list is printed. A second SIGTERM or SIGHUP changes nothing.

@@ -43,13 +43,15 @@ pub fn foresee_reading(top: io.Folder, edit tree: Tree) {
   }
 }
 
-// For a dry run, which doesn't even put back the access times that it moves.
-pub fn Digests.read_only(edit self, top: io.Folder, tree: Tree) {
+// For a dry run, which can neither open a closed file nor copy another user's.
+pub fn Digests.read_in_place<E>(edit self, top: io.Folder, tree: Tree, before_each: fn() fails E) {
   claim are_from_own_files(@by_node, old @by_node, top, tree)
 
+  allowed = rights.of_this_run()
   for index, node in tree.nodes {
     if node.kind is not :file { continue }
-    @by_node[index] = digest_of(top.open(node.path()), node) catch e {
+    before_each()
+    @by_node[index] = read_and_put_back(top, node, allowed) catch io.Error(e) {
       fail NoDigest { path: node.path(), cause: :unreadable(e.reason) }
     }
   }

@@ -10,7 +10,7 @@ import unix { Metadata }
 import ./apply
 import ./cutoff { Cutoff }
 import ./digests { Digests, NoDigest, foresee_reading }
-import ./interruption { Interrupted }
+import ./interruption { Interrupted, stop_if_asked }
 import ./links
 import ./lists
 import ./locate { Site }
@@ -106,12 +106,20 @@ fn run(options: Options, signals: SignalQueue) -> u8 {
       and made == carried_out
   }
 
+  // Outside a plan, it only writes the access times that a dry run's digests have moved.
   claim never uses files except [
     files.read,
     io.Folder.open_to_edit,
     io.Folder.lock,
     apply.carry_out,
+    digests.read_and_put_back,
   ]
+
+  claim if digests.read_and_put_back called and apply.carry_out never called {
+    options.dry_run
+      and options.digests
+      and (succeeds or fails NoDigest { .. } or fails Interrupted {})
+  }
 
   confirm_not_under_fakeroot()
   latest = (options.cutoff else cutoff_from_environment()).time()
@@ -123,7 +131,9 @@ fn run(options: Options, signals: SignalQueue) -> u8 {
   for list in options.rules { ruled.append(rules.read_list(list, edit unread)) }
 
   top = io.Folder.open_to_edit(options.tree.path())
-  _lock = top.lock(shared: options.dry_run)  // Runs on the same tree take turns.
+
+  // Runs on the same tree take turns, and even a dry one moves access times as it takes digests.
+  _lock = top.lock(shared: options.dry_run and not options.digests)
   var tree = scan.read_tree(top)
   tree.discount_reading(unread)
   if options.digests { foresee_reading(top, edit tree) }
@@ -139,12 +149,14 @@ fn run(options: Options, signals: SignalQueue) -> u8 {
   planned = plan.make(tree, latest, found_pairs, new_targets, new_modes)
 
   // Ctrl-C may also have ended the program that was writing a list, so even a dry run stops.
-  interruption.stop_if_asked(signals)
+  stop_if_asked(signals)
   for warning in warnings { io.print_error("normalize-tree: warning: {warning}") }
 
   var digests: Digests? = if options.digests { Digests {} } else { none }
   if options.dry_run {
-    if edit digests is some(wanted) { wanted.read_only(top, tree) }
+    if edit digests is some(wanted) {
+      tasks.uncanceled(forever, () => wanted.read_in_place(top, tree, () => stop_if_asked(signals)))
+    }
   } else {
     var progress = apply.Progress {}
     apply.carry_out(

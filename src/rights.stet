@@ -10,8 +10,10 @@ const as_any_owner = 1 << 3
 // CAP_FSETID, the capability to keep a set-group-ID bit for any group.
 const in_any_group = 1 << 4
 
-// Whose files' times this run may set. Without /proc, a run only learns better when it's denied.
-pub fn of_this_run() -> Rights { parse(read_status()) else :anyones }
+// Whose files' times this run may set.
+pub fn of_this_run() -> Rights {
+  if has_capability(as_any_owner) { :anyones } else { :only(Process.user()) }
+}
 
 pub fn Rights.covers(self, owner: Int) -> Bool { self is :anyones or self == :only(owner) }
 
@@ -22,31 +24,22 @@ pub fn keeps_set_group_id(group: Int) -> Bool {
     or has_capability(in_any_group)
 }
 
-// Without /proc, root is taken to have them all, and other users none.
 fn has_capability(capability: Int) -> Bool {
-  capabilities = last_number(read_status(), "CapEff:", 16) else return Process.user() == 0
+  status = io.read("/proc/self/status") catch io.Error { reason: :missing | :denied, .. } { [] }
+
+  // Without /proc, root is taken to have them all, and other users none.
+  capabilities = capabilities_in(status) else return Process.user() == 0
   (capabilities & capability) != 0
 }
 
-fn read_status() -> List<u8> {
-  io.read("/proc/self/status") catch io.Error { reason: :missing | :denied, .. } { [] }
-}
-
-fn parse(status: [u8]) -> Rights? {
-  user = try last_number(status, "Uid:", 10)  // Of its four IDs, that's the one for files.
-  capabilities = try last_number(status, "CapEff:", 16)
-  if (capabilities & as_any_owner) != 0 { :anyones } else { :only(user) }
-}
-
-test parse {
-  "Uid:\t0\t0\t0\t0\nCapEff:\t000001ffffffffff\n" => :anyones
-  "Uid:\t0\t0\t0\t0\nCapEff:\t000001fffffffff7\n" => :only(0)
-  "Uid:\t5\t6\t7\t8\nCapEff:\t0000000000000000\n" => :only(8)
-  "" => none
-}
-
-fn last_number(status: [u8], label: Str, radix: Int) -> Int? {
-  line = try status.split('\n').first_where(line => line.starts_with(label))
+fn capabilities_in(status: [u8]) -> Int? {
+  line = try status.split('\n').first_where(line => line.starts_with("CapEff:"))
   digits = try line.words().last()
-  Int.of(try digits.parse_digits(radix))
+  Int.of(try digits.parse_digits(16))
+}
+
+test capabilities_in {
+  "CapPrm:\t000001ffffffffff\nCapEff:\t000001fffffffff7\n" => 0x1ff_ffff_fff7
+  "Uid:\t5\t6\t7\t8\nCapEff:\t0000000000000000\n" => 0
+  "" => none
 }
