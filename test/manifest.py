@@ -1,0 +1,43 @@
+#!/usr/bin/env python3
+# A line without wildcards names one path, so a line for each of 100,000 files takes about as long
+# as one line for them all.
+import os
+import resource
+import subprocess
+
+LATE = 1_800_000_000
+FOLDERS = [f"usr/share/pkg{number}/data" for number in range(1000)]
+FILES = [f"{folder}/file{number}.txt" for folder in FOLDERS for number in range(100)]
+
+
+def dry_run(lines, seconds=600):
+    """Returns how the run ended, and its processor time, which a busy machine hardly changes."""
+    command = [os.environ["PROGRAM"], "tree", "--cutoff", "1700000000", "--dry-run", "--rules", "-"]
+    before = resource.getrusage(resource.RUSAGE_CHILDREN)
+    ended = subprocess.run(
+        command,
+        input="".join(line.replace(" ", "\t") + "\n" for line in lines),
+        capture_output=True,
+        text=True,
+        preexec_fn=lambda: resource.setrlimit(resource.RLIMIT_CPU, (seconds, seconds)),
+    )
+    after = resource.getrusage(resource.RUSAGE_CHILDREN)
+    report = [line for line in ended.stdout.splitlines() if not line.startswith("accessed")]
+    spent = after.ru_utime + after.ru_stime - before.ru_utime - before.ru_stime
+    return (ended.returncode, ended.stderr, report), spent
+
+
+def check(lines, like):
+    """The lines have to end a run as those in `like` do, and take not much longer."""
+    expected, spent = dry_run(like)
+    ending, _ = dry_run(lines, int(5 * spent) + 5)
+    assert ending == expected, (lines[0], ending[:2], expected[:2])
+
+
+for folder in FOLDERS:
+    os.makedirs(f"tree/{folder}")
+for path in FILES:
+    os.mknod(f"tree/{path}")
+    os.utime(f"tree/{path}", (LATE, LATE))
+
+check([f"file 444 {path}" for path in FILES], like=["file 444 **"])
