@@ -715,6 +715,24 @@ test "the first line that finds nothing is the one that's named" with scenarios 
   })
 }
 
+test "a line keeps its place in the order, with or without wildcards" with scenarios {
+  with_tree(() => {
+    built_in_order(["a.o", "a.s", "a.c"])
+    dry = "{ruled} --dry-run"
+    (first, second) = (each("a.c", "*.c"), each("a.c", "*.c"))
+    expect run_command(dry, input: "file\t400\t{first}\nfile\t600\t{second}\n").stdout
+      .contains("mode\ta.c\t0644\t0600\n")
+
+    expect run_command(dry, input: "folder\t700\t{first}\nfolder\t700\t{second}\n")
+      == refusal("standard input: line 1 matches nothing")
+
+    pairs = "pair\t{first}\t{first.replace("c", "s")}\npair\t{second}\t{second.replace("c", "o")}\n"
+    why = "this is older than its source a.c, and stays so"
+    expect run_command(dry, input: pairs).stderr
+      == "normalize-tree: warning: a.s: {why}\nnormalize-tree: warning: a.o: {why}\n"
+  })
+}
+
 test "rules can't share standard input with another option" with scenarios {
   with_tree(() => {
     expect run_command(each("{ruled} --rules -", "{ruled} --pairs -", "/t --pairs - --rules -"))

@@ -41,3 +41,19 @@ for path in FILES:
     os.utime(f"tree/{path}", (LATE, LATE))
 
 check([f"file 444 {path}" for path in FILES], like=["file 444 **"])
+check([f"folder 750 {path}" for path in FOLDERS * 100], like=["folder 750 **/data"])
+check(
+    [f"pair {folder}/file{n}.txt {folder}/file{n + 1}.txt" for folder in FOLDERS for n in range(99)],
+    like=[f"pair **/file{n}.txt **/file{n + 1}.txt" for n in range(99)],
+)
+
+# An escape is no wildcard, and a few lines that have one keep their place among the rest.
+escaped = [f"file 444 {path}".replace(".", "\\x2e") for path in FILES]
+check(
+    ["file 400 **", *escaped, "file 600 **/file7.txt", f"file 640 {FILES[7]}"],
+    like=["file 444 **", "file 600 **/file7.txt", f"file 640 {FILES[7]}*"],
+)
+
+# Lines that find nothing are refused as quickly.
+for line in ["file 444 ./{}", "folder 755 {}", "pair {0} {0}.o"]:
+    check([line.format(path) for path in FILES], like=[line.format("**/*.txt")])
