@@ -18,7 +18,7 @@ import ./output
 import ./pairs { Declared }
 import ./plan
 import ./report
-import ./rules { Rule }
+import ./rules { Rules }
 import ./scan
 
 // Gives a release folder standard file details, and prints its inventory and what was altered.
@@ -127,8 +127,8 @@ fn run(options: Options, signals: SignalQueue) -> u8 {
   confirm_one_reader(options, edit unread)
   var declared = copy options.pair
   for list in options.pairs { declared.append(pairs.read_list(list, edit unread)) }
-  var ruled = List<Rule>()
-  for list in options.rules { ruled.append(rules.read_list(list, edit unread)) }
+  var ruled = Rules()
+  for list in options.rules { ruled.read_list(list, edit unread) }
 
   top = io.Folder.open_to_edit(options.tree.path())
 

@@ -51,6 +51,12 @@ pub fn names_of(path: Str) -> List<Str> {
   if path.is_empty() { [] } else { path.split('/').list() }
 }
 
+// Returns the one path that this could match, or none if it has a wildcard.
+pub fn Pattern.only_path(self) -> Text? {
+  if @runs.size > 1 or @runs[0].any(name => name.pieces.size > 1) { return none }
+  @runs[0].map(name => name.pieces[0]).join("/")
+}
+
 // The first run has to begin the path and the last has to end it. Each of the others is taken as
 // early as it fits, which leaves the most room for the rest, so there's no need to go back.
 pub fn Pattern.matches(self, names: [Str]) -> Bool {

@@ -49,6 +49,16 @@ test "many wildcards don't make a match slow" {
   expect not is_match("*a".repeat(40) + "*b*", "a".repeat(250))
 }
 
+fn only_path(pattern: Str) -> Text? { parsed(pattern).only_path() }
+
+test only_path {
+  "bin/su" => "bin/su"
+  "."      => ""
+  `a\x2a`  => "a*"
+  "bin/*"  => none
+  "bin/**" => none
+}
+
 fn can_pair(source: Str, generated: Str) -> Bool { parsed(source).can_fill(parsed(generated)) }
 
 test can_pair {

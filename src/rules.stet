@@ -15,6 +15,41 @@ pub type Effect =
   | set_mode(kind: FileKind, mode: Mode, pattern: Pattern)
   | pair(source: Pattern, generated: Pattern)
 
+// The rules in their order, and where to find those for a path. There may be a line for each file
+// in the tree, so a path isn't tried on the lines that name another.
+pub type Rules {
+  all: List<Rule> = [],
+  by_path: Map<Text, List<Size>> = Map(),  // the positions of those that have no wildcard
+  with_wildcards: List<Size> = [],
+}
+
+pub fn Rules.new() -> Rules { Rules {} }
+
+fn Rules.add(edit self, take rule: Rule) {
+  edit positions = if rule.pattern().only_path() is some(path) {
+    @by_path.get_or_insert(path, [])
+  } else {
+    @with_wildcards
+  }
+
+  positions.push(@all.size)
+  @all.push(rule)
+}
+
+// Returns the positions of the rules that could match this path, in order.
+fn Rules.to_try(self, path: Str) -> List<Size> {
+  named = @by_path.get(path) else return @with_wildcards
+  (@with_wildcards + named).sorted()
+}
+
+// The pattern that a path has to match.
+fn Rule.pattern(self) -> read Pattern {
+  match @effect {
+    :set_mode(_, _, pattern) => pattern
+    :pair(source, _) => source
+  }
+}
+
 pub data Line { list: Text, number: Int }
 
 pub table Problem  | message: Str {
@@ -47,16 +82,13 @@ pub Conflict is Shown {
   }
 }
 
-pub fn read_list(list: cli.FileOrDash, edit unread: List<Metadata>) -> List<Rule> {
+pub fn Rules.read_list(edit self, list: cli.FileOrDash, edit unread: List<Metadata>) {
   name: Text = if list.path() is none { "standard input" } else { report.path_text(list.text()) }
-  var rules = List<Rule>()
   lists.each_line(list, edit unread, (number, fields) => {
     line = Line { list: name, number }
     effect = parse(fields) catch problem { fail BadRule { line, problem } }
-    rules.push(Rule { line, effect })
+    @add(Rule { line, effect })
   })
-
-  rules
 }
 
 fn parse(fields: [[u8]]) -> Effect {
@@ -86,18 +118,19 @@ fn parse_mode(digits: [u8]) -> Mode {
 fn parse_pattern(text: [u8]) -> Pattern { patterns.parse(text) else fail Problem.bad_escape }
 
 // A line that finds nothing is probably a typo, and may have been meant to keep a key private.
-pub fn confirm_used(rules: [Rule], tree: Tree) {
-  var unused = copy rules
+pub fn confirm_used(rules: Rules, tree: Tree) {
+  var is_used = List.filled(rules.all.size, false)
   for path, index in tree.by_path {
-    if unused.is_empty() { return }
     names = names_of(path)
-    unused.retain(
-      rule => rule.mode_for(tree.nodes[index].kind, names) is none
-        and rule.generated_from(tree, index, names) is none
-    )
+    for at in rules.to_try(path) {
+      rule = rules.all[at]
+      is_used[at] = is_used[at]
+        or rule.mode_for(tree.nodes[index].kind, names) is not none
+        or rule.generated_from(tree, index, names) is not none
+    }
   }
 
-  rule = unused.first() else return
+  rule = rules.all[is_used.find(false) else return]
   fail BadRule {
     line: rule.line,
     problem: if rule.effect is :pair(_, _) { :finds_no_pair } else { :matches_nothing },
@@ -119,12 +152,13 @@ fn Rule.generated_from(self, tree: Tree, index: Size, names: [Str]) -> Text? {
 }
 
 // Returns each pair that the rules find, once.
-pub fn declared_pairs(rules: [Rule], tree: Tree) -> List<Declared> {
+pub fn declared_pairs(rules: Rules, tree: Tree) -> List<Declared> {
   var declared = Set<Declared>()
   for path, index in tree.by_path {
     names = names_of(path)
-    for rule in rules {
-      if rule.generated_from(tree, index, names) is some(other) { declared.add((path, other)) }
+    for at in rules.to_try(path) {
+      other = rules.all[at].generated_from(tree, index, names) else continue
+      declared.add((path, other))
     }
   }
 
@@ -132,7 +166,7 @@ pub fn declared_pairs(rules: [Rule], tree: Tree) -> List<Declared> {
 }
 
 // Returns the mode that each node is to end with.
-pub fn new_modes(rules: [Rule], tree: Tree) -> List<Mode> {
+pub fn new_modes(rules: Rules, tree: Tree) -> List<Mode> {
   // Each of a node's paths gets its own ruled mode, so no name's rule is lost to another's.
   claim if succeeds {
     result.size == tree.nodes.size and every i, node in tree.nodes {
@@ -165,22 +199,22 @@ pub fn new_modes(rules: [Rule], tree: Tree) -> List<Mode> {
   chosen
 }
 
-fn mode_at(rules: [Rule], node: Node, path: Str) -> Mode {
+fn mode_at(rules: Rules, node: Node, path: Str) -> Mode {
   // The last line that matches wins, and with none it's the standard mode.
-  claim every k, rule in rules {
+  claim every k, rule in rules.all {
     if is_about(rule, node, path)
-        and every j in k + 1..rules.size { not is_about(rules[j], node, path) } {
+        and every j in k + 1..rules.all.size { not is_about(rules.all[j], node, path) } {
       rule.effect is :set_mode(_, mode, _) and result == mode
     }
   }
 
-  claim if every rule in rules { not is_about(rule, node, path) } {
+  claim if every rule in rules.all { not is_about(rule, node, path) } {
     result == modes.standard(node.kind, node.mode)
   }
 
   names = names_of(path)
-  for rule in reverse rules {
-    if rule.mode_for(node.kind, names) is some(mode) { return mode }
+  for at in reverse rules.to_try(path) {
+    if rules.all[at].mode_for(node.kind, names) is some(mode) { return mode }
   }
 
   modes.standard(node.kind, node.mode)
