@@ -57,6 +57,21 @@ pub fn Pattern.only_path(self) -> Text? {
   @runs[0].map(name => name.pieces[0]).join("/")
 }
 
+// So a pattern with no wildcard needn't be tried on any other path.
+pub proof fn matches_only_its_path(pattern: Pattern, path: Str) {
+  claim if pattern.matches(names_of(path)) and pattern.only_path() is some(only) { path == only }
+
+  names = names_of(path)
+  if pattern.matches(names) and pattern.only_path() is some(only) {
+    run = pattern.runs[0]
+    prove fits(run, names)
+    prove every i in 0..run.size { run[i].matches(names[i]) }
+    prove every i in 0..run.size { run[i].pieces[0] == names[i] }
+    prove names.join("/") == path
+    prove run.map(name => name.pieces[0]).join("/") == names.join("/")
+  }
+}
+
 // The first run has to begin the path and the last has to end it. Each of the others is taken as
 // early as it fits, which leaves the most room for the rest, so there's no need to go back.
 pub fn Pattern.matches(self, names: [Str]) -> Bool {

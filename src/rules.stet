@@ -22,6 +22,15 @@ pub type Rules {
   by_path: Map<Text, List<Size>> = Map(),  // the positions of those that have no wildcard
   with_wildcards: List<Size> = [],
 }
+  claim every k, rule in @all {
+    if rule.pattern().only_path() is some(path) {
+      @by_path.get(path) is some(named) and named.has(k)
+    } else {
+      @with_wildcards.has(k)
+    }
+  }
+
+  claim @with_wildcards.is_sorted() and every k in @with_wildcards { k < @all.size }
 
 pub fn Rules.new() -> Rules { Rules {} }
 
@@ -38,6 +47,13 @@ fn Rules.add(edit self, take rule: Rule) {
 
 // Returns the positions of the rules that could match this path, in order.
 fn Rules.to_try(self, path: Str) -> List<Size> {
+  claim result.is_sorted()
+  claim every k, rule in @all {
+    if rule.pattern().matches(names_of(path)) { result.has(k) }
+  } by {
+    patterns.matches_only_its_path(rule.pattern(), path)
+  }
+
   named = @by_path.get(path) else return @with_wildcards
   (@with_wildcards + named).sorted()
 }
