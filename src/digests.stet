@@ -191,6 +191,8 @@ fn hash(file: io.File, size: Int) -> Digest {
   }
 
   if input.position() != size { fail file.error(:changed) }
+
+  // The state has had all of the contents, so its digest is theirs.
   prove is_digest_of(file.name, size, state.digest_spec()) by {
     prove every contents: List<u8> {
       if state.has_input(contents) { state.digest_spec() == sha256.sha256_of(contents) }

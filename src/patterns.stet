@@ -64,7 +64,6 @@ pub proof fn matches_only_its_path(pattern: Pattern, path: Str) {
   names = names_of(path)
   if pattern.matches(names) and pattern.only_path() is some(only) {
     run = pattern.runs[0]
-    prove fits(run, names)
     prove every i in 0..run.size { run[i].matches(names[i]) }
     prove every i in 0..run.size { run[i].pieces[0] == names[i] }
     prove names.join("/") == path

@@ -195,6 +195,8 @@ fn schedule(
   var plan = Plan { removes_leftover: tree.has_leftover }, synced_for: Time? = none
   for at, index in in_order {
     invariant copies_before_altering(plan, tree.nodes)
+
+    // Neither list has a step that isn't needed.
     invariant are_needed(plan.folder_modes, tree.nodes, new_times, cutoff, new_modes)
     invariant are_needed(plan.details, tree.nodes, new_times, cutoff, new_modes)
 
