@@ -733,6 +733,74 @@ test "a line keeps its place in the order, with or without wildcards" with scena
   })
 }
 
+test "a manifest's lines mix with patterns" with scenarios {
+  with_tree(() => {
+    for path in ["t/bin", "t/etc"] { folder(path) }
+    for name in ["bin/ls", "bin/su", "etc/*.key", "etc/a.key", "etc/b.key"] { file("t/{name}") }
+    _ = changes_by("/t")
+
+    manifest = """
+      file\t400\tetc/a.key
+      file\t755\tbin/su
+      file\t600\tetc/*.key
+      file\t640\tetc/b.key
+      file\t444\tetc/\\x2a.key
+      file\t4755\tbin/su
+      folder\t700\tetc
+      folder\t750\t.
+      """
+
+    expect changes_by(ruled, input: manifest) == [
+      "mode\t.\t0755\t0750",
+      "mode\tbin/su\t0644\t4755",
+      "mode\tetc\t0755\t0700",
+      "mode\tetc/*.key\t0644\t0444",
+      "mode\tetc/a.key\t0644\t0600",
+      "mode\tetc/b.key\t0644\t0640",
+    ]
+
+    expect run_command(ruled, input: "file\t600\tetc/a.key\nfile\t700\tetc\nfile\t644\tmissing\n")
+      == refusal("standard input: line 2 matches nothing")
+
+    expect run_command(
+      ruled,
+      input: "file\t600\tetc/a.key\nfile\t644\t**\npair\tbin/ls\tbin/ls.o\n",
+    ) == refusal("standard input: line 3 finds no pair")
+  })
+}
+
+test "one path may have a pair line and a mode line" with scenarios {
+  with_tree(() => {
+    file("t/app.el", Sample.source.contents)
+    file("t/app.elc", Sample.cache.contents)
+    _ = changes_by("/t")
+
+    lines = "pair\tapp.el\tapp.elc\nfile\t444\tapp.el\n"
+    expect changes_by("{ruled} --cutoff 1699999990", input: lines) == [
+      "modified\t.\t2023-11-14T22:13:20Z\t2023-11-14T22:13:10Z",
+      "accessed\t.\t2023-11-14T22:13:20Z\t2023-11-14T22:13:10Z",
+      "mode\tapp.el\t0644\t0444",
+      "modified\tapp.el\t2023-11-14T22:13:20Z\t2023-11-14T22:13:09Z",
+      "accessed\tapp.el\t2023-11-14T22:13:20Z\t2023-11-14T22:13:10Z",
+      "modified\tapp.elc\t2023-11-14T22:13:20Z\t2023-11-14T22:13:10Z",
+      "accessed\tapp.elc\t2023-11-14T22:13:20Z\t2023-11-14T22:13:10Z",
+    ]
+
+    expect run_command("/t --cutoff 1699999990 --dry-run --digests") == CommandResult {
+      stdout: """
+        Inventory
+        folder\t0755\t2023-11-14T22:13:10Z\t-\t-\t.
+        file\t0644\t2023-11-14T22:13:09Z\t6\t{Sample.source.digest}\tapp.el
+        file\t0644\t2023-11-14T22:13:10Z\t5\t{Sample.cache.digest}\tapp.elc
+
+        Changes
+        mode\tapp.el\t0444\t0644
+
+        """,
+    }
+  })
+}
+
 test "rules can't share standard input with another option" with scenarios {
   with_tree(() => {
     expect run_command(each("{ruled} --rules -", "{ruled} --pairs -", "/t --pairs - --rules -"))
