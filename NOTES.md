@@ -1,7 +1,7 @@
 # Notes
 
 ## Open questions
-None.
+- **Should `--digests` refuse an immutable or append-only file before it's read?** Today even a dry run is only refused once reading has moved its access time, which then stays late. The only way to know sooner is to set every file's access time before reading it, which would move change times on disks where reading moves nothing.
 
 ## Rules that must always hold
 1. No time ends up later than the cutoff, or later than it was.
@@ -59,5 +59,5 @@ The owner has accepted these exceptions. Rules 1, 4 and 7 don't hold for the acc
 - Without privileges, `--digests` is refused at another user's file before that's read, except on a read-only disk, or if a real run can copy the file because it has a hard link outside.
 - Without /proc, root is taken to have privileges, and other users none.
 - A file has no digest if it was replaced or resized since the scan, or is written while it's read.
-- A signal that comes before anything is altered, as in a dry run, gives an empty list of changes and 1. It ends a wait for input or for the tree's lock, but lets the scan and the planning finish.
+- A signal that stops a run before anything is altered, or a dry run, gives an empty list of changes and 1. It ends a wait for input or for the tree's lock, but lets the scan and the planning finish.
 - SIGHUP is treated like SIGTERM, except that a run which it stops ends by that signal once the list is printed. A second SIGTERM or SIGHUP changes nothing.
