@@ -1,7 +1,6 @@
 // Carries out a plan on the disk.
 import io
 import sockets { SignalQueue }
-import tasks
 import unix { FileControl }
 import ./alter
 import ./bookmark { Bookmark }
@@ -47,40 +46,33 @@ pub fn carry_out(
         and (plan.replacements.is_empty() or Run.replace_all returned _))
   }
 
-  tasks.uncanceled(forever, () => {
-    run = Run { top, signals, pairs }
-    if edit digests is some(wanted) {
-      wanted.read_before(top, tree, plan, () => stop_if_asked(signals))
+  run = Run { top, signals, pairs }
+  if edit digests is some(wanted) {
+    wanted.read_before(top, tree, plan, () => stop_if_asked(signals))
+  }
+
+  run.take_steps(tree, plan.folder_modes, edit progress.done.folder_modes, edit progress.altering)
+  run.take_steps(tree, plan.interim_modes, edit progress.done.interim_modes, edit progress.altering)
+  if plan.removes_leftover {
+    staging.remove(top)
+    progress.done.removes_leftover = true
+  }
+
+  if not plan.replacements.is_empty() {
+    run.replace_all(edit tree, plan.replacements, edit progress) catch e {
+      staging.remove(top) catch second { Log.line("normalize-tree: {second}") }
+      fail e
     }
 
-    run.take_steps(tree, plan.folder_modes, edit progress.done.folder_modes, edit progress.altering)
-    run.take_steps(
-      tree,
-      plan.interim_modes,
-      edit progress.done.interim_modes,
-      edit progress.altering,
-    )
-    if plan.removes_leftover {
-      staging.remove(top)
-      progress.done.removes_leftover = true
-    }
+    staging.remove(top)
+  }
 
-    if not plan.replacements.is_empty() {
-      run.replace_all(edit tree, plan.replacements, edit progress) catch e {
-        staging.remove(top) catch second { Log.line("normalize-tree: {second}") }
-        fail e
-      }
+  run.take_steps(tree, plan.details, edit progress.done.details, edit progress.altering)
+  run.take_steps(tree, plan.final_modes, edit progress.done.final_modes, edit progress.altering)
+  if edit digests is some(wanted) { wanted.read_after(top, tree, () => stop_if_asked(signals)) }
 
-      staging.remove(top)
-    }
-
-    run.take_steps(tree, plan.details, edit progress.done.details, edit progress.altering)
-    run.take_steps(tree, plan.final_modes, edit progress.done.final_modes, edit progress.altering)
-    if edit digests is some(wanted) { wanted.read_after(top, tree, () => stop_if_asked(signals)) }
-
-    // Even a run with nothing to do syncs, since an earlier one may have been killed before it did.
-    sync(top, tree, [])
-  })
+  // Even a run with nothing to do syncs, since an earlier one may have been killed before it did.
+  sync(top, tree, [])
 }
 
 // `pairs` are those whose order rests on this sync.

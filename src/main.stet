@@ -5,12 +5,11 @@ import error
 import io
 import settings
 import sockets { SignalQueue }
-import tasks
 import unix { Metadata }
 import ./apply
 import ./cutoff { Cutoff }
 import ./digests { Digests, NoDigest, foresee_reading }
-import ./interruption { Interrupted, stop_if_asked }
+import ./interruption { Interrupted, stop_if_asked, unless_interrupted }
 import ./links
 import ./lists
 import ./locate { Site }
@@ -125,15 +124,17 @@ fn run(options: Options, signals: SignalQueue) -> u8 {
   latest = (options.cutoff else cutoff_from_environment()).time()
   var unread = List<Metadata>()
   confirm_one_reader(options, edit unread)
-  var declared = copy options.pair
-  for list in options.pairs { declared.append(pairs.read_list(list, edit unread)) }
-  var ruled = Rules()
-  for list in options.rules { ruled.read_list(list, edit unread) }
+  var declared = copy options.pair, ruled = Rules()
+  unless_interrupted(signals, () => {
+    for list in options.pairs { declared.append(pairs.read_list(list, edit unread)) }
+    for list in options.rules { ruled.read_list(list, edit unread) }
+  })
 
   top = io.Folder.open_to_edit(options.tree.path())
 
   // Runs on the same tree take turns, and even a dry one moves access times as it takes digests.
-  _lock = top.lock(shared: options.dry_run and not options.digests)
+  _lock =
+    unless_interrupted(signals, () => top.lock(shared: options.dry_run and not options.digests))
   var tree = scan.read_tree(top)
   tree.discount_reading(unread)
   if options.digests { foresee_reading(top, edit tree) }
@@ -155,7 +156,7 @@ fn run(options: Options, signals: SignalQueue) -> u8 {
   var digests: Digests? = if options.digests { Digests {} } else { none }
   if options.dry_run {
     if edit digests is some(wanted) {
-      tasks.uncanceled(forever, () => wanted.read_in_place(top, tree, () => stop_if_asked(signals)))
+      wanted.read_in_place(top, tree, () => stop_if_asked(signals))
     }
   } else {
     var progress = apply.Progress {}
@@ -185,9 +186,9 @@ fn report_stop(changes: Str, why: LogLine) -> u8 {
   io.report(unfinished, "normalize-tree: stopped before the end: {why}")
 }
 
-// Returns the exit code. A signal doesn't cut it short.
+// Returns the exit code.
 fn print(text: Str) -> u8 {
-  tasks.uncanceled(forever, () => io.write_stdout(text)) catch e {
+  io.write_stdout(text) catch e {
     return io.report(output_lost, "normalize-tree: the report was lost: {e}")
   }
 
@@ -197,8 +198,8 @@ fn print(text: Str) -> u8 {
 fn main() -> u8 {
   options = cli.read<Options>("normalize-tree") catch e { return cli.report(e) }
   interruption.holding_signals(signals => run(options, signals) catch e {
-    if e is Interrupted(_) or tasks.is_canceled() {
-      report_stop(report.changes_heading, "{Interrupted {}}")
+    if e is Interrupted(_) {
+      report_stop(report.changes_heading, "{e}")
     } else {
       io.report(refused, "normalize-tree: {e}")
     }
