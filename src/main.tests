@@ -364,6 +364,68 @@ test "a mistake in the pairs is refused before anything is altered" with scenari
   })
 }
 
+// A release that's made from a grammar, with each path's size, and its time once it's paired.
+table Made | path: Str    | size: Int? | paired: Str {
+  top      | "."          | none       | "1970-01-01T00:00:01Z"
+  manual   | "doc"        | none       | "1970-01-01T00:00:00Z"
+  page     | `doc/a\x09b` | 4          | "1970-01-01T00:00:01Z"
+  parser   | "gram.c"     | 2          | "1970-01-01T00:00:00Z"
+  object   | "gram.o"     | 2          | "1970-01-01T00:00:01Z"
+  grammar  | "gram.y"     | 2          | "1969-12-31T23:59:59Z"
+  index    | "index"      | 0          | "1970-01-01T00:00:01Z"
+}
+
+fn made_report(changes: fn(Made) -> Text) -> Text {
+  inventory = Made.all.map(entry => if entry.size is some(size) {
+    "file\t0644\t{entry.paired}\t{size}\t{entry.path}\n"
+  } else {
+    "folder\t0755\t{entry.paired}\t-\t{entry.path}\n"
+  })
+
+  "Inventory\n{inventory.join("")}\nChanges\n{Made.all.map(changes).join("")}"
+}
+
+test "pairs from a file and from standard input make one chain, back to before 1970"
+    with scenarios {
+  with_tree(() => {
+    folder("t/doc")
+    file("t/doc/a\tb", "tab\n")
+    for ending in ["y", "c", "o"] { file("t/gram.{ending}", "{ending}\n") }
+    file("t/index")
+    file("pairs.txt", "# Sources, and what is made from them\n\ngram.y\tgram.c\ndoc\tindex\n")
+    _ = changes_by("/t --cutoff 2023-11-14T23:13:20+01:00")
+
+    chained = "/t --cutoff 1 --pairs /pairs.txt --pairs -"
+    was = "2023-11-14T22:13:20Z"
+    expect run_command(chained, input: "./gram.c\tgram.o\r\n") == CommandResult {
+      stdout: made_report(
+        entry => "modified\t{entry.path}\t{was}\t{entry.paired}\n"
+          + "accessed\t{entry.path}\t{was}\t1970-01-01T00:00:01Z\n"
+      ),
+    }
+
+    unchanged = made_report(_ => "")
+    expect run_command(chained, input: "./gram.c\tgram.o\r\n")
+      == CommandResult { stdout: unchanged }
+    expect run_command("/t --cutoff 1 -n --pair gram.o gram.y") == CommandResult {
+      stdout: unchanged,
+      stderr: "normalize-tree: warning: gram.y: this is older than its source gram.o, and stays so\n",
+    }
+
+    expect run_command("/t --cutoff 1 --pairs /pairs.txt --pair gram.c gram.y")
+      == refusal("gram.c: the pairs say that it's generated from itself")
+
+    expect run_command("/t --cutoff 1 --pair ../pairs.txt index")
+      == refusal("a pair names ../pairs.txt, which isn't in the tree")
+
+    expect run_command("/t --cutoff 1 --pairs - --rules -")
+      == refusal("--rules can't read standard input if another option does")
+
+    ended = run_command("/t --cutoff 2023-11-14T22:13:20.5Z")
+    expect (ended.exit_code, ended.stdout) == (2, "") and ended.stderr.contains("whole")
+  })
+}
+
 // A tree that needs every kind of change.
 fn untidy_tree() {
   folder("t/d", 0o700)
