@@ -1,14 +1,50 @@
-// Reading a file moves its access time, at its names outside the tree too, so that's put back. Runs
-// take turns at a file, or one would take the time that another has moved for the file's own.
+// Reading a file moves its access time, at its names outside the tree too. This module keeps track
+// of the time that each file had before, and puts it back. Where that can't be done at once, the
+// node gets a `lasting_read`, and the plan does it.
 import file_details
 import io
 import system { Disk, FileTime, Lock }
 import tasks
+import unix { Metadata }
+import ./alter
+import ./rights
 import ./times
-import ./tree { Identity, Node }
+import ./tree { Identity, Node, Tree }
+
+// The access time that each file had at the first look, since reading it may spoil a later one.
+pub type FirstSeen { by_file: Map<Identity, FileTime> = Map() }
+
+pub fn FirstSeen.new() -> FirstSeen { FirstSeen {} }
+
+// Returns the file's access time as it was first seen, which may be by this look.
+pub fn FirstSeen.note(edit self, look: Metadata) -> FileTime {
+  @by_file.get_or_insert(Identity.of(look), look.accessed)
+}
+
+// Gives the nodes that were read as lists, or as links to them, the times that they had before.
+pub fn discount_lists(edit tree: Tree, first_seen: FirstSeen) {
+  for edit node in tree.nodes {
+    accessed = times.of(first_seen.by_file.get(node.identity) else continue)
+    if accessed < node.accessed {
+      node.accessed = accessed
+      node.lasting_read = :list
+    }
+  }
+}
+
+// Has the plan copy each shared file whose access time this user can't put back after reading it.
+pub fn foresee_digests(top: io.Folder, edit tree: Tree) {
+  :only(user) = rights.of_this_run() else return
+  for edit node in tree.nodes {
+    if node.kind is :file and node.is_shared() and alter.look(top, node.path()).user != user {
+      node.lasting_read = :digest
+    }
+  }
+}
 
 // Waits until no other run is reading the file, and returns the access time to put back after
-// reading it. The turn lasts until the file is closed.
+// reading it. The turn lasts until the file is closed. Without turns, one run would take the time
+// that another has moved for the file's own.
 pub fn before_reading(file: io.File, node: Node) -> FileTime {
   claim never uses files except [files.read, Disk.lock]
 
@@ -18,7 +54,7 @@ pub fn before_reading(file: io.File, node: Node) -> FileTime {
 
   // The scan had no turn, so its time only counts if this run has moved the one on the disk since.
   now = file_details.metadata_of(file)
-  if node.was_read and Identity.of(now) == node.identity {
+  if node.lasting_read is not none and Identity.of(now) == node.identity {
     min(now.accessed, times.to_file_time(node.accessed))
   } else {
     now.accessed

@@ -24,7 +24,11 @@ test "a time that the scan saw during another run's turn isn't the one to put ba
   file("t/a")
   set_time("t/a", late)
   top = io.Folder.open_to_edit("/t")
-  node = Node { ..scan.read_tree(top).nodes[1], was_read: each(false, true) }
+  node = Node {
+    ..scan.read_tree(top).nodes[1],
+    lasting_read: each(none, some(:list), some(:digest)),
+  }
+
   set_time("t/a", early)
   expect before_reading(top.open("a"), node) == FileTime.from_seconds(early)
 }

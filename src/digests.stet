@@ -33,16 +33,6 @@ pub NoDigest is Shown {
   }
 }
 
-// Has the plan copy each shared file whose access time this user can't put back after reading it.
-pub fn foresee_reading(top: io.Folder, edit tree: Tree) {
-  :only(user) = rights.of_this_run() else return
-  for edit node in tree.nodes {
-    if node.kind is :file and node.is_shared() and alter.look(top, node.path()).user != user {
-      node.was_read = true
-    }
-  }
-}
-
 // For a dry run, which can neither open a closed file nor copy another user's.
 pub fn Digests.read_in_place<E>(edit self, top: io.Folder, tree: Tree, before_each: fn() fails E) {
   claim are_from_own_files(@by_node, old @by_node, top, tree)

@@ -5,10 +5,10 @@ import error
 import io
 import settings
 import sockets { SignalQueue }
-import unix { Metadata }
+import ./access_times { FirstSeen }
 import ./apply
 import ./cutoff { Cutoff }
-import ./digests { Digests, NoDigest, foresee_reading }
+import ./digests { Digests, NoDigest }
 import ./interruption { Interrupted, stop_if_asked, unless_interrupted }
 import ./links
 import ./lists
@@ -61,10 +61,10 @@ fn confirm_not_under_fakeroot() {
 }
 
 // Whichever option read standard input first would leave nothing for the next.
-fn confirm_one_reader(options: Options, edit unread: List<Metadata>) {
-  readers = options.rules.count(list => lists.is_stdin(list, edit unread))
+fn confirm_one_reader(options: Options, edit first_seen: FirstSeen) {
+  readers = options.rules.count(list => lists.is_stdin(list, edit first_seen))
   if readers > 1
-      or (readers == 1 and options.pairs.any(list => lists.is_stdin(list, edit unread))) {
+      or (readers == 1 and options.pairs.any(list => lists.is_stdin(list, edit first_seen))) {
     fail error.other("--rules can't read standard input if another option does")
   }
 }
@@ -122,12 +122,15 @@ fn run(options: Options, signals: SignalQueue) -> u8 {
 
   confirm_not_under_fakeroot()
   latest = (options.cutoff else cutoff_from_environment()).time()
-  var unread = List<Metadata>()
-  confirm_one_reader(options, edit unread)
+  var first_seen = FirstSeen()
+  confirm_one_reader(options, edit first_seen)
   var declared = copy options.pair, ruled = Rules()
   unless_interrupted(signals, () => {
-    for list in options.pairs { declared.append(pairs.read_list(list, edit unread)) }
-    for list in options.rules { ruled.read_list(list, edit unread) }
+    for list in options.pairs {
+      declared.append(pairs.read_list(lists.open(list, edit first_seen)))
+    }
+
+    for list in options.rules { ruled.read_list(lists.open(list, edit first_seen)) }
   })
 
   top = io.Folder.open_to_edit(options.tree.path())
@@ -136,8 +139,8 @@ fn run(options: Options, signals: SignalQueue) -> u8 {
   _lock =
     unless_interrupted(signals, () => top.lock(shared: options.dry_run and not options.digests))
   var tree = scan.read_tree(top)
-  tree.discount_reading(unread)
-  if options.digests { foresee_reading(top, edit tree) }
+  access_times.discount_lists(edit tree, first_seen)
+  if options.digests { access_times.foresee_digests(top, edit tree) }
   output.confirm_outside(tree)
   site = Site.of(options.tree.path())
   rules.confirm_used(ruled, tree)

@@ -1,9 +1,7 @@
 // Reads the declared pairs, and finds their files in the tree.
-import cli
 import system
-import unix { Metadata }
 import ./clamp { Pair }
-import ./lists
+import ./lists { OpenList }
 import ./locate { Site }
 import ./report
 import ./tree { Tree }
@@ -23,9 +21,9 @@ pub BadPair is Shown {
   }
 }
 
-pub fn read_list(list: cli.FileOrDash, edit unread: List<Metadata>) -> List<Declared> {
+pub fn read_list(take list: OpenList) -> List<Declared> {
   var declared = List<Declared>()
-  lists.each_line(list, edit unread, (line_number, fields) => {
+  list.each_line((line_number, fields) => {
     [source, generated] = fields else fail BadPair.malformed(line_number)
     declared.push((system.decode_file_name(source), system.decode_file_name(generated)))
   })

@@ -261,7 +261,7 @@ fn work_for(node: Node, modified: Time, cutoff: Time, mode: Mode) -> Work {
 
   // An access time that this run may have moved by reading is put back.
   accessed = min(node.accessed, cutoff)
-  if node.was_read or modified != node.modified or accessed != node.accessed {
+  if node.lasting_read is not none or modified != node.modified or accessed != node.accessed {
     actions.push(:set_times(modified, accessed))
   }
 

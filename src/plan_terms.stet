@@ -99,7 +99,7 @@ spec fn is_needed(action: Action, node: Node, modified: Time, cutoff: Time, mode
     :set_mode(new_mode) => new_mode == mode and mode != node.mode
     :set_times(new_modified, accessed) => new_modified == modified
       and accessed == min(node.accessed, cutoff)
-      and (node.was_read or modified != node.modified or accessed != node.accessed)
+      and (node.lasting_read is not none or modified != node.modified or accessed != node.accessed)
   }
 }
 

@@ -1,8 +1,6 @@
 // Reads the rules, and works out what they ask of a tree.
-import cli
 import system { FileKind }
-import unix { Metadata }
-import ./lists
+import ./lists { OpenList }
 import ./modes
 import ./pairs { Declared }
 import ./patterns { Pattern, names_of }
@@ -98,9 +96,9 @@ pub Conflict is Shown {
   }
 }
 
-pub fn Rules.read_list(edit self, list: cli.FileOrDash, edit unread: List<Metadata>) {
-  name: Text = if list.path() is none { "standard input" } else { report.path_text(list.text()) }
-  lists.each_line(list, edit unread, (number, fields) => {
+pub fn Rules.read_list(edit self, take list: OpenList) {
+  name = copy list.name
+  list.each_line((number, fields) => {
     line = Line { list: name, number }
     effect = parse(fields) catch problem { fail BadRule { line, problem } }
     @add(Rule { line, effect })

@@ -2,10 +2,11 @@
 import file_details
 import file_trees { WalkEntry }
 import io
-import system { Disk, FileTime, OpenFile }
+import system { Disk, OpenFile }
 import unix { FileInfo, Metadata }
+import ./access_times { FirstSeen }
 import ./report
-import ./tree { Entry, Identity, Tree, staging_name }
+import ./tree { Entry, Tree, staging_name }
 
 // What's mounted in a tree is also somewhere else, or isn't part of a release at all, as /proc
 // isn't.
@@ -26,7 +27,7 @@ pub fn read_tree(top: io.Folder) -> Tree {
   }
 
   var entries: List<Entry> = [Entry { path: "", metadata, target: "" }], has_leftover = false
-  var first_accessed = Map<Identity, FileTime>()
+  var first_seen = FirstSeen()
   file_trees.walk_in(top, found => {
     match found.event {
       :found(_) => {}
@@ -44,8 +45,7 @@ pub fn read_tree(top: io.Folder) -> Tree {
 
     // Reading a link moves its access time, and that shows at any other name that it has.
     if entry.metadata.kind is :link and entry.metadata.links > 1 {
-      entry.metadata.accessed =
-        first_accessed.get_or_insert(Identity.of(entry.metadata), entry.metadata.accessed)
+      entry.metadata.accessed = first_seen.note(entry.metadata)
     }
 
     entries.push(entry)

@@ -25,6 +25,13 @@ pub fn Identity.of(metadata: Metadata) -> Identity {
   Identity { device: metadata.device, inode: metadata.inode }
 }
 
+// A read by this run whose access time isn't put back at once. The disk may then have a later time
+// than the node's `accessed`, so the plan has to set that even if it's early.
+pub type LastingRead =
+  | scan    // The scan reads each folder and link.
+  | list    // It was read before the scan, as a list of pairs or rules, or as a link to one.
+  | digest  // It's still to be read for its digest, by a user who may not put its time back.
+
 // One file, folder or link. A file that has several hard links in the tree is one node.
 pub data Node {
   paths: List<Text>,  // sorted
@@ -36,7 +43,7 @@ pub data Node {
   target: Text,  // empty unless it's a symbolic link
   identity: Identity,
   link_count: Int,
-  was_read: Bool,  // or will be, which may leave the disk a later access time than `accessed`
+  lasting_read: LastingRead?,
 } where paths.size > 0
 
 pub fn Node.path(self) -> Str { @paths[0] }
@@ -101,19 +108,6 @@ spec fn is_named_by(node: Node, entries: [Entry]) -> Bool {
     }
 }
 
-// Takes back the access times of what this run read before its scan, if that's in the tree.
-pub fn Tree.discount_reading(edit self, unread: [Metadata]) {
-  looks_at = unread.group_by(look => Identity.of(look))
-  for edit node in @nodes {
-    looks = looks_at.get(node.identity) else continue
-    accessed = times.of(looks[0].accessed)
-    if accessed < node.accessed {
-      node.accessed = accessed
-      node.was_read = true
-    }
-  }
-}
-
 fn node_of(entry: Entry) -> Node {
   metadata = entry.metadata
   Node {
@@ -126,6 +120,6 @@ fn node_of(entry: Entry) -> Node {
     target: entry.target,
     identity: Identity.of(metadata),
     link_count: metadata.links,
-    was_read: metadata.kind is :folder | :link,
+    lasting_read: if metadata.kind is :folder | :link { :scan } else { none },
   }
 }
