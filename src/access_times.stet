@@ -7,7 +7,7 @@ import system { Disk, FileTime, Lock }
 import tasks
 import unix { Metadata }
 import ./alter
-import ./rights
+import ./rights { Rights }
 import ./times
 import ./tree { Identity, Node, Tree }
 
@@ -42,10 +42,56 @@ pub fn foresee_digests(top: io.Folder, edit tree: Tree) {
   }
 }
 
+// What to do with a file whose access time this user may not put back.
+pub type IfDenied = read_anyway | refuse(Rights)
+
+pub data WouldStayLate {}
+
+// Runs `read` in this run's turn at the file, and puts the access time back even if that fails.
+pub fn read_in_turn<R, E>(
+  file: io.File,
+  node: Node,
+  if_denied: IfDenied,
+  read: fn() -> R fails E,
+) -> R {
+  accessed = before_reading(file, node)
+
+  // Another user's file would be left with a late time, so try setting that before it has moved.
+  if if_denied is :refuse(allowed)
+      and not allowed.covers(file_details.metadata_of(file).user)
+      and not set(file, accessed) {
+    fail WouldStayLate {}
+  }
+
+  outcome = read() catch e {
+    _ = put_back(file, accessed)
+    fail e
+  }
+
+  if not put_back(file, accessed) and if_denied is :refuse(_) { fail WouldStayLate {} }
+  outcome
+}
+
+// The scan read the link, which moved its access time at its names outside the tree too. Only its
+// owner, or root, may put that back.
+pub fn put_back_link(top: io.Folder, node: Node, now: Metadata) {
+  if Identity.of(now) != node.identity or times.of(now.accessed) == node.accessed { return }
+
+  // A link can't be locked. If its time has been set back since the scan, the scan saw what another
+  // run's reading had left.
+  if times.of(now.accessed) < node.accessed <= times.of(now.changed) { return }
+
+  file_details.set_metadata(
+    top,
+    node.path(),
+    accessed: times.to_file_time(node.accessed),
+  ) catch io.Error { reason: :denied, .. } {}
+}
+
 // Waits until no other run is reading the file, and returns the access time to put back after
 // reading it. The turn lasts until the file is closed. Without turns, one run would take the time
 // that another has moved for the file's own.
-pub fn before_reading(file: io.File, node: Node) -> FileTime {
+fn before_reading(file: io.File, node: Node) -> FileTime {
   claim never uses files except [files.read, Disk.lock]
 
   while not take_turn(file) {
@@ -62,12 +108,12 @@ pub fn before_reading(file: io.File, node: Node) -> FileTime {
 }
 
 // Returns false if the time has moved, and this user may not set it.
-pub fn put_back(file: io.File, accessed: FileTime) -> Bool {
+fn put_back(file: io.File, accessed: FileTime) -> Bool {
   file_details.metadata_of(file).accessed == accessed or set(file, accessed)
 }
 
 // Returns false if this user may not. A read-only disk needs nothing, since no time moves there.
-pub fn set(file: io.File, accessed: FileTime) -> Bool {
+fn set(file: io.File, accessed: FileTime) -> Bool {
   file_details.set_metadata(file, accessed: accessed) catch e {
     if e.reason is :denied { return false }
     if e.reason is not :read_only { fail e }

@@ -3,7 +3,7 @@ import file_details
 import io
 import sha256 { Sha256 }
 import system { Disk, FsError }
-import ./access_times
+import ./access_times { IfDenied, WouldStayLate }
 import ./alter
 import ./plan { Plan }
 import ./report
@@ -132,24 +132,15 @@ fn read_and_put_back(
   }
 
   file = top.open(node.path())
-  owner = file_details.metadata_of(file).user
-  accessed = access_times.before_reading(file, node)
-
-  // Another user's file would be left with a late time, so try setting that before it has moved.
-  if not gets_copy and not allowed.covers(owner) and not access_times.set(file, accessed) {
+  if_denied: IfDenied = if gets_copy { :read_anyway } else { :refuse(allowed) }
+  access_times.read_in_turn(
+    file,
+    node,
+    if_denied,
+    () => digest_of(file, node),
+  ) catch WouldStayLate(_) {
     fail NoDigest { path: node.path(), cause: :access_time }
   }
-
-  digest = digest_of(file, node) catch e {
-    _ = access_times.put_back(file, accessed)
-    fail e
-  }
-
-  if not access_times.put_back(file, accessed) and not gets_copy {
-    fail NoDigest { path: node.path(), cause: :access_time }
-  }
-
-  digest
 }
 
 // Fails unless this is the file that was scanned, with the size that the inventory will show.

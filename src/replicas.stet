@@ -7,7 +7,7 @@ import ./access_times
 import ./alter { NotAltered }
 import ./modes
 import ./times
-import ./tree { Identity, Mode, Node }
+import ./tree { Mode, Node }
 
 // Makes `name` in `into`, with the node's contents, permissions and times. A link gets `target`.
 // `new_mode` is the mode that it's to end with.
@@ -34,7 +34,7 @@ pub fn make(top: io.Folder, node: Node, target: Str, new_mode: Mode, into: io.Fo
   match node.kind {
     :file => copy_file(top, node, into, name)
     :link => {
-      if node.is_shared() { put_back_link_time(top, node, original) }
+      if node.is_shared() { access_times.put_back_link(top, node, original) }
       made = FileControl.any_link_in(system.raw_name_bytes(target), into.handle, name)
       if made is :failed(reason) { fail top.error(node.path(), reason) }
       copy_owner(original, into, name)
@@ -74,13 +74,7 @@ pub fn make(top: io.Folder, node: Node, target: Str, new_mode: Mode, into: io.Fo
 fn copy_file(top: io.Folder, node: Node, into: io.Folder, name: Str) {
   original = top.open(node.path())
   replica = into.create_new(name, replacing: node.path(), replacing_in: top)
-  accessed = access_times.before_reading(original, node)
-  copy_contents(original, replica) catch e {
-    _ = access_times.put_back(original, accessed)
-    fail e
-  }
-
-  _ = access_times.put_back(original, accessed)  // Another user's file is copied all the same.
+  access_times.read_in_turn(original, node, :read_anyway, () => copy_contents(original, replica))
   copy_attributes(original, replica)
   replica.close()
 }
@@ -94,22 +88,6 @@ fn copy_contents(original: io.File, replica: io.File) {
   })
 
   replica.resize(size)
-}
-
-// The scan read the link, which moved its access time at its names outside the tree too. Only its
-// owner, or root, may put that back.
-fn put_back_link_time(top: io.Folder, node: Node, now: Metadata) {
-  if Identity.of(now) != node.identity or times.of(now.accessed) == node.accessed { return }
-
-  // A link can't be locked. If its time has been set back since the scan, the scan saw what another
-  // run's reading had left.
-  if times.of(now.accessed) < node.accessed <= times.of(now.changed) { return }
-
-  file_details.set_metadata(
-    top,
-    node.path(),
-    accessed: times.to_file_time(node.accessed),
-  ) catch io.Error { reason: :denied, .. } {}
 }
 
 // `create_new` copies most extended attributes, but a write clears a program's capabilities.
