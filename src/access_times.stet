@@ -33,8 +33,8 @@ pub fn discount_lists(edit tree: Tree, first_seen: FirstSeen) {
 }
 
 // Has the plan copy each shared file whose access time this user can't put back after reading it.
-pub fn foresee_digests(top: io.Folder, edit tree: Tree) {
-  :only(user) = rights.of_this_run() else return
+pub fn foresee_digests(top: io.Folder, edit tree: Tree, allowed: Rights) {
+  :only(user) = allowed else return
   for edit node in tree.nodes {
     if node.kind is :file and node.is_shared() and alter.look(top, node.path()).user != user {
       node.lasting_read = :digest

@@ -47,9 +47,7 @@ pub fn carry_out(
   }
 
   run = Run { top, signals, pairs }
-  if edit digests is some(wanted) {
-    wanted.read_before(top, tree, plan, () => stop_if_asked(signals))
-  }
+  if edit digests is some(wanted) { wanted.read(top, tree, plan, signals) }
 
   run.take_steps(tree, plan.folder_modes, edit progress.done.folder_modes, edit progress.altering)
   run.take_steps(tree, plan.interim_modes, edit progress.done.interim_modes, edit progress.altering)
@@ -69,7 +67,9 @@ pub fn carry_out(
 
   run.take_steps(tree, plan.details, edit progress.done.details, edit progress.altering)
   run.take_steps(tree, plan.final_modes, edit progress.done.final_modes, edit progress.altering)
-  if edit digests is some(wanted) { wanted.read_after(top, tree, () => stop_if_asked(signals)) }
+
+  // The files that were closed are open now.
+  if edit digests is some(wanted) { wanted.read(top, tree, Plan {}, signals) }
 
   // Even a run with nothing to do syncs, since an earlier one may have been killed before it did.
   sync(top, tree, [])

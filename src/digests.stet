@@ -2,9 +2,11 @@
 import file_details
 import io
 import sha256 { Sha256 }
+import sockets { SignalQueue }
 import system { Disk, FsError }
 import ./access_times { IfDenied, WouldStayLate }
 import ./alter
+import ./interruption { stop_if_asked }
 import ./plan { Plan }
 import ./report
 import ./rights { Rights }
@@ -14,9 +16,10 @@ import ./tree { Identity, Node, Tree }
 pub type Digest = [u8; 32]
 
 // Files are named by their positions in the tree's nodes.
-pub data Digests {
-  by_node: Map<Size, Digest> = Map(),
-  closed: List<Size> = [],  // These can't be read until they have their new modes.
+pub type Digests {
+  pub readonly by_node: Map<Size, Digest> = Map(),
+  pending: List<Size>,
+  allowed: Rights,
 }
 
 pub type Cause = unreadable(FsError) | access_time
@@ -33,62 +36,55 @@ pub NoDigest is Shown {
   }
 }
 
-// For a dry run, which can neither open a closed file nor copy another user's.
-pub fn Digests.read_in_place<E>(edit self, top: io.Folder, tree: Tree, before_each: fn() fails E) {
-  claim are_from_own_files(@by_node, old @by_node, top, tree)
-
+// Starts with every regular file pending. This comes before the plan, which may have to copy some.
+pub fn Digests.prepare(top: io.Folder, edit tree: Tree) -> Digests {
   allowed = rights.of_this_run()
+  access_times.foresee_digests(top, edit tree, allowed)
+  var pending = List<Size>()
   for index, node in tree.nodes {
-    if node.kind is not :file { continue }
-    before_each()
-    @by_node[index] = read_and_put_back(top, node, allowed) catch io.Error(e) {
-      fail NoDigest { path: node.path(), cause: :unreadable(e.reason) }
-    }
+    if node.kind is :file { pending.push(index) }
   }
+
+  Digests { pending, allowed }
 }
 
-// This comes before anything is altered, since a rule may close a file.
-pub fn Digests.read_before<E>(
-  edit self,
-  top: io.Folder,
-  tree: Tree,
-  plan: Plan,
-  before_each: fn() fails E,
-) {
+// Reads the pending files. `to_come` is what the run has yet to carry out. A closed file that it
+// will open stays pending, and one that it will copy may be left with a late access time.
+pub fn Digests.read(edit self, top: io.Folder, tree: Tree, to_come: Plan, signals: SignalQueue) {
   claim are_from_own_files(@by_node, old @by_node, top, tree)
 
-  opened = opened_by(plan, tree)
-  copied = Set.of(plan.replacements.map(replacement => replacement.node))
-  allowed = rights.of_this_run()
-  for index, node in tree.nodes {
-    if node.kind is not :file { continue }
-    before_each()
-    {
-      @by_node[index] = read_and_put_back(top, node, allowed, copied.has(index)) catch io.Error(e) {
-        can_wait = e.reason is :denied
-          and opened.has(index)
-          and allowed.covers(alter.look(top, node.path()).user)
-
-        if not can_wait { fail e }
-        @closed.push(index)
-        continue
-      }
-    } catch io.Error(e) {
-      fail NoDigest { path: node.path(), cause: :unreadable(e.reason) }
-    }
-  }
-}
-
-// Reads the files that were closed, once the plan has been carried out.
-pub fn Digests.read_after<E>(edit self, top: io.Folder, tree: Tree, before_each: fn() fails E) {
-  claim are_from_own_files(@by_node, old @by_node, top, tree)
-
-  for index in @closed {
-    before_each()
+  opened = opened_by(to_come, tree)
+  copied = Set.of(to_come.replacements.map(replacement => replacement.node))
+  for index in replace(edit @pending, []) {
+    stop_if_asked(signals)
     node = tree.nodes[index]
-    @by_node[index] = read_and_put_back(top, node) catch io.Error(e) {
-      fail NoDigest { path: node.path(), cause: :unreadable(e.reason) }
+    found = read_or_postpone(top, node, @allowed, copied.has(index), opened.has(index)) catch e {
+      fail NoDigest {
+        path: node.path(),
+        cause: match e {
+          io.Error(error) => :unreadable(error.reason)
+          WouldStayLate(_) => :access_time
+        },
+      }
     }
+
+    if found is some(digest) { @by_node[index] = digest } else { @pending.push(index) }
+  }
+}
+
+// Returns none for a closed file that this user is about to open.
+fn read_or_postpone(
+  top: io.Folder,
+  node: Node,
+  allowed: Rights,
+  gets_copy: Bool,
+  gets_opened: Bool,
+) -> Digest? {
+  if_denied: IfDenied = if gets_copy { :read_anyway } else { :refuse(allowed) }
+  some(read_and_put_back(top, node, if_denied)) catch io.Error(e) {
+    can_wait =
+      e.reason is :denied and gets_opened and allowed.covers(alter.look(top, node.path()).user)
+    if can_wait { none } else { fail e }
   }
 }
 
@@ -106,12 +102,7 @@ fn opened_by(plan: Plan, tree: Tree) -> Set<Size> {
 
 // Reading moves a file's access time, at its names outside the tree too. That's put back at once,
 // so that the plan needn't alter or copy a file just because it's read.
-fn read_and_put_back(
-  top: io.Folder,
-  node: Node,
-  allowed: Rights = :anyones,
-  gets_copy: Bool = false,
-) -> Digest {
+fn read_and_put_back(top: io.Folder, node: Node, if_denied: IfDenied) -> Digest {
   claim if succeeds { was_read_from(top, node, result) }
 
   // It writes nothing but an access time that the file was seen to have.
@@ -132,15 +123,7 @@ fn read_and_put_back(
   }
 
   file = top.open(node.path())
-  if_denied: IfDenied = if gets_copy { :read_anyway } else { :refuse(allowed) }
-  access_times.read_in_turn(
-    file,
-    node,
-    if_denied,
-    () => digest_of(file, node),
-  ) catch WouldStayLate(_) {
-    fail NoDigest { path: node.path(), cause: :access_time }
-  }
+  access_times.read_in_turn(file, node, if_denied, () => digest_of(file, node))
 }
 
 // Fails unless this is the file that was scanned, with the size that the inventory will show.

@@ -140,7 +140,7 @@ fn run(options: Options, signals: SignalQueue) -> u8 {
     unless_interrupted(signals, () => top.lock(shared: options.dry_run and not options.digests))
   var tree = scan.read_tree(top)
   access_times.discount_lists(edit tree, first_seen)
-  if options.digests { access_times.foresee_digests(top, edit tree) }
+  var digests: Digests? = if options.digests { Digests.prepare(top, edit tree) } else { none }
   output.confirm_outside(tree)
   site = Site.of(options.tree.path())
   rules.confirm_used(ruled, tree)
@@ -156,11 +156,8 @@ fn run(options: Options, signals: SignalQueue) -> u8 {
   stop_if_asked(signals)
   for warning in warnings { io.print_error("normalize-tree: warning: {warning}") }
 
-  var digests: Digests? = if options.digests { Digests {} } else { none }
   if options.dry_run {
-    if edit digests is some(wanted) {
-      wanted.read_in_place(top, tree, () => stop_if_asked(signals))
-    }
+    if edit digests is some(wanted) { wanted.read(top, tree, plan.Plan {}, signals) }
   } else {
     var progress = apply.Progress {}
     apply.carry_out(
