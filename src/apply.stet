@@ -17,8 +17,8 @@ pub data Progress {
 }
 
 // Stops at the first failure, since going on could put a pair out of order. A signal to stop is
-// only heeded between steps. A node that's replaced gets its new identity in `tree`. `digests` is
-// filled in, unless it's none.
+// only heeded between steps. A node that's replaced gets its new identity in `tree`. `digests`,
+// unless it's none, gets those of the files that were closed.
 pub fn carry_out(
   top: io.Folder,
   edit tree: Tree,
@@ -47,8 +47,6 @@ pub fn carry_out(
   }
 
   run = Run { top, signals, pairs }
-  if edit digests is some(wanted) { wanted.read(top, tree, plan, signals) }
-
   run.take_steps(tree, plan.folder_modes, edit progress.done.folder_modes, edit progress.altering)
   run.take_steps(tree, plan.interim_modes, edit progress.done.interim_modes, edit progress.altering)
   if plan.removes_leftover {
