@@ -4,23 +4,13 @@ import fcntl
 import itertools
 import os
 import random
-import subprocess
 import time
 
-CUTOFF = 1_700_000_000
-EARLY = 1_600_000_000
-MEBIBYTE = 1 << 20
-
-
-def start(tree, *options):
-    command = [os.environ["PROGRAM"], tree, "--cutoff", str(CUTOFF), *options]
-    return subprocess.Popen(command, stdout=subprocess.PIPE, text=True)
+from harness import CUTOFF, EARLY, MEBIBYTE, finish, report_of, start
 
 
 def changes_by(tool):
-    report, _ = tool.communicate(timeout=120)
-    assert tool.returncode == 0, tool
-    return report.split("\nChanges\n")[1].splitlines()
+    return report_of(finish(tool, timeout=120)).changes
 
 
 def build(trees, sizes, dated=EARLY):

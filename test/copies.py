@@ -6,12 +6,7 @@ import socket
 import struct
 import subprocess
 
-CUTOFF = 1_700_000_000
-
-
-def run(tree, *arguments, **options):
-    command = [os.environ["PROGRAM"], tree, "--cutoff", str(CUTOFF), *arguments]
-    return subprocess.run(command, capture_output=True, text=True, **options)
+from harness import CUTOFF, IS_ROOT, run
 
 
 def details(path):
@@ -37,7 +32,7 @@ os.mkfifo("store/pipe", 0o600)
 os.symlink("/nowhere", "store/link")
 names = os.listdir("store")
 
-if os.getuid() == 0:
+if IS_ROOT:
     for name in names:
         os.lchown(f"store/{name}", 1234, 5678)
     may_bind_low_ports = struct.pack("<5I", 0x02000001, 1 << 10, 0, 0, 0)
@@ -95,7 +90,7 @@ assert ended.returncode == 2 and "inside.sock: it has a hard link outside" in en
 assert os.stat("sockets").st_mode & 0o777 == 0o700
 
 # Root can alter another user's files in a folder that's ruled like /tmp.
-if os.getuid() == 0:
+if IS_ROOT:
     os.makedirs("root/tmp")
     open("root/tmp/own", "w").close()
     os.symlink("./own", "root/tmp/link")

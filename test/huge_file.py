@@ -2,17 +2,15 @@
 # Takes the digest of a file whose size doesn't fit in 32 bits, and stops a run as it reads.
 import hashlib
 import os
-import subprocess
 
-MEBIBYTE = 1 << 20
+from harness import MEBIBYTE, start
 
 os.mkdir("tree")
 with open("tree/image", "wb") as file:
     file.seek(4096 * MEBIBYTE)
     file.write(b"end")
 
-command = [os.environ["PROGRAM"], "tree", "--cutoff", "1700000000", "--digests"]
-with subprocess.Popen(command, stdout=subprocess.PIPE, text=True) as tool:
+with start("tree", "--digests") as tool:
     expected = hashlib.sha256()
     for _ in range(4096):
         expected.update(bytes(MEBIBYTE))
@@ -37,8 +35,7 @@ def was_read(path):
 with open("probe", "rb") as file:
     file.read(1)
 if was_read("probe"):  # Some disks keep no access times.
-    command[1] = "stopped"
-    with subprocess.Popen(command, stdout=subprocess.PIPE, text=True) as tool:
+    with start("stopped", "--digests") as tool:
         while tool.poll() is None and not any(map(was_read, paths)):
             pass
         tool.terminate()

@@ -4,14 +4,12 @@
 import os
 import subprocess
 
-CUTOFF = 1_700_000_000
+from harness import CUTOFF, report_of, run
 
 
 def normalize(tree, lines="", option="--pairs", *others):
-    command = [os.environ["PROGRAM"], tree, "--cutoff", str(CUTOFF), option, "-", *others]
-    ended = subprocess.run(command, input=lines, capture_output=True, text=True)
-    assert ended.returncode == 0, ended.stderr
-    return ended.stdout.split("\nChanges\n")[1].splitlines(), ended.stderr
+    ended = run(tree, option, "-", *others, input=lines)
+    return report_of(ended).changes, ended.stderr
 
 
 pairs = ""

@@ -3,22 +3,22 @@
 # as one line for them all.
 import os
 import resource
-import subprocess
 
-LATE = 1_800_000_000
+from harness import LATE, run
+
 FOLDERS = [f"usr/share/pkg{number}/data" for number in range(1000)]
 FILES = [f"{folder}/file{number}.txt" for folder in FOLDERS for number in range(100)]
 
 
 def dry_run(lines, seconds=600):
     """Returns how the run ended, and its processor time, which a busy machine hardly changes."""
-    command = [os.environ["PROGRAM"], "tree", "--cutoff", "1700000000", "--dry-run", "--rules", "-"]
     before = resource.getrusage(resource.RUSAGE_CHILDREN)
-    ended = subprocess.run(
-        command,
+    ended = run(
+        "tree",
+        "--dry-run",
+        "--rules",
+        "-",
         input="".join(line.replace(" ", "\t") + "\n" for line in lines),
-        capture_output=True,
-        text=True,
         preexec_fn=lambda: resource.setrlimit(resource.RLIMIT_CPU, (seconds, seconds)),
     )
     after = resource.getrusage(resource.RUSAGE_CHILDREN)

@@ -4,7 +4,7 @@
 import os
 import subprocess
 
-MEBIBYTE = 1 << 20
+from harness import MEBIBYTE, start
 
 
 def peak_memory(size, *options):
@@ -15,8 +15,7 @@ def peak_memory(size, *options):
         file.truncate(size)
     os.link(f"{tree}/image", f"{tree}.image")
 
-    command = [os.environ["PROGRAM"], tree, "--cutoff", "5", *options]
-    tool = subprocess.Popen(command, stdout=subprocess.DEVNULL)
+    tool = start(tree, *options, stdout=subprocess.DEVNULL)
     _, status, usage = os.wait4(tool.pid, 0)
     assert status == 0, status
     return usage.ru_maxrss * 1024

@@ -4,14 +4,7 @@ import itertools
 import os
 import subprocess
 
-CUTOFF = 1_700_000_000
-
-
-def run(tree, **streams):
-    command = [os.environ["PROGRAM"], tree, "--cutoff", str(CUTOFF)]
-    streams = {"stdout": subprocess.PIPE, "stderr": subprocess.PIPE, **streams}
-    return subprocess.run(command, text=True, **streams)
-
+from harness import CUTOFF, run
 
 os.mkdir("release", 0o700)
 with open("release/MANIFEST", "w") as manifest:

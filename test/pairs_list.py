@@ -4,6 +4,8 @@ import itertools
 import os
 import subprocess
 
+from harness import CUTOFF, LATE, report_of, run, run_in_shell
+
 # The list may be a file in the tree. Reading it mustn't leave its access time any later.
 for tree, operand in [("named", "named/pairs"), ("redirected", "-")]:
     os.mkdir(tree)
@@ -16,22 +18,20 @@ for tree, operand in [("named", "named/pairs"), ("redirected", "-")]:
     os.utime(tree, (5, 5))
 
     with open(f"{tree}/pairs") as file:
-        command = [os.environ["PROGRAM"], tree, "--cutoff", "100", "--pairs", operand]
-        ended = subprocess.run(command, stdin=file, capture_output=True, text=True)
-    assert ended.returncode == 0 and ended.stdout.endswith("\nChanges\n"), ended
+        ended = run(tree, "--pairs", operand, stdin=file)
+    assert report_of(ended).changes == [], ended
     assert os.stat(f"{tree}/pairs").st_atime == 5, tree
 
 # A list that's redirected from a file counts as much as one that's piped.
 os.mkdir("late")
-for name, time in [("source", 200), ("cache", 300)]:
+for name, time in [("source", LATE), ("cache", LATE + 100)]:
     open(f"late/{name}", "w").close()
     os.utime(f"late/{name}", (time, time))
 with open("list", "w") as file:
     file.write("source\tcache\n")
 with open("list") as file:
-    command = [os.environ["PROGRAM"], "late", "--cutoff", "100", "--pairs", "-"]
-    subprocess.run(command, stdin=file, capture_output=True, check=True)
-assert [os.stat(f"late/{name}").st_mtime for name in ["source", "cache"]] == [99, 100]
+    report_of(run("late", "--pairs", "-", stdin=file))
+assert [os.stat(f"late/{name}").st_mtime for name in ["source", "cache"]] == [CUTOFF - 1, CUTOFF]
 
 # Opening the list also reads each link on the way to it.
 subprocess.run(
@@ -39,9 +39,8 @@ subprocess.run(
     shell=True,
     check=True,
 )
-command = [os.environ["PROGRAM"], "linked", "--cutoff", "100", "--pairs", "linked/pairs"]
-ended = subprocess.run(command, capture_output=True, text=True)
-assert ended.returncode == 0 and ended.stdout.endswith("\nChanges\n"), ended
+ended = run("linked", "--pairs", "linked/pairs")
+assert report_of(ended).changes == [], ended
 assert os.lstat("linked/pairs").st_atime == 5
 
 # By any one or two routes to a list, a tree that needs nothing keeps every time that it has.
@@ -56,31 +55,28 @@ ROUTES = ["outside", "in", "$PWD/alias/soft", "tree/current/../out", "tree/lates
 for number, routes in enumerate(itertools.product(ROUTES, repeat=2)):
     os.mkdir(str(number))
     lists = " ".join(f'--pairs "{route}"' for route in routes)
-    script = f'{TIDY} "$PROGRAM" tree --cutoff 100 {lists}'
-    ended = subprocess.run(script, shell=True, cwd=str(number), capture_output=True, text=True)
-    assert ended.returncode == 0 and ended.stdout.endswith("\nChanges\n"), (routes, ended.stdout)
+    ended = run_in_shell(f"{TIDY} normalize {lists}", "tree", cwd=str(number))
+    assert report_of(ended).changes == [], (routes, ended.stdout)
     for entry in ENTRIES:
         assert os.lstat(f"{number}/tree/{entry}").st_atime == 5, (routes, entry)
 
 # A list of rules in the tree keeps its access time too, by any route.
 for number, route in enumerate(ROUTES):
     os.mkdir(f"rules{number}")
-    script = f'{TIDY} "$PROGRAM" tree --cutoff 100 --rules "{route}"'
-    ended = subprocess.run(script, shell=True, cwd=f"rules{number}", capture_output=True, text=True)
-    assert ended.returncode == 0 and ended.stdout.endswith("\nChanges\n"), (route, ended)
+    ended = run_in_shell(f'{TIDY} normalize --rules "{route}"', "tree", cwd=f"rules{number}")
+    assert report_of(ended).changes == [], (route, ended)
     for entry in ENTRIES:
         assert os.lstat(f"rules{number}/tree/{entry}").st_atime == 5, (route, entry)
 
 # The first option to read a pipe would leave nothing for the second, whatever it calls it.
 for script, exit_code in [
-    ("echo | RUN --rules - --pairs /dev/stdin", 2),
-    ("echo | RUN --rules /dev/fd/0 --pairs -", 2),
-    ("RUN --rules - --rules /dev/stdin < empty", 2),
-    ("echo | RUN --rules - --pairs list", 0),
-    ("echo | RUN --rules empty --pairs - --pairs -", 0),
-    ("RUN --rules /dev/null --pairs /dev/null < /dev/null", 0),
+    ("echo | normalize --rules - --pairs /dev/stdin", 2),
+    ("echo | normalize --rules /dev/fd/0 --pairs -", 2),
+    ("normalize --rules - --rules /dev/stdin < empty", 2),
+    ("echo | normalize --rules - --pairs list", 0),
+    ("echo | normalize --rules empty --pairs - --pairs -", 0),
+    ("normalize --rules /dev/null --pairs /dev/null < /dev/null", 0),
 ]:
-    script = script.replace("RUN", '"$PROGRAM" late --cutoff 100')
-    ended = subprocess.run(script, shell=True, capture_output=True, text=True)
+    ended = run_in_shell(script, "late")
     assert ended.returncode == exit_code, ended
     assert ("standard input" in ended.stderr) == (exit_code == 2), ended

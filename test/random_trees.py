@@ -11,10 +11,10 @@ import random
 import re
 import shlex
 import stat
-import subprocess
 import time
 
-CUTOFF = 1_700_000_000
+from harness import CUTOFF, report_of, run_in_shell
+
 SECOND = 10**9
 NOT_UTF8 = os.fsdecode(b"\xff")
 NAMES = ["a", "b", "c", "d e", "é", NOT_UTF8]
@@ -219,7 +219,7 @@ def hand_over(lines, way, name):
 
 def normalize(top, declared, rules, noise, digests):
     """Unless `digests` is None, it asks for them, and moves them there from the inventory."""
-    command = shlex.join([os.environ["PROGRAM"], top, "--cutoff", str(CUTOFF)])
+    command = "normalize"
     if digests is not None:
         command += " --digests"
     # The pairs are dealt out among several ways, and any but standard input can be used again.
@@ -230,15 +230,15 @@ def normalize(top, declared, rules, noise, digests):
         cut = noise.randrange(len(rules))
         command += " " + hand_over(rules[:cut], "--rules FILE", "rules0")
         command += " " + hand_over(rules[cut:], "--rules <(cat FILE)", "rules1")
-    ended = subprocess.run(["bash", "-c", command], capture_output=True, encoding="utf-8")
-    assert ended.returncode == 0, ended.stderr
-    inventory, changes = ended.stdout.replace("\\xff", NOT_UTF8).split("\nChanges\n")
-    lines = [line.split("\t") for line in inventory.splitlines()]
+    ended = run_in_shell(command, top)
+    ended.stdout = ended.stdout.replace("\\xff", NOT_UTF8)
+    inventory, changes = report_of(ended)
+    lines = [line.split("\t") for line in inventory]
     if digests is not None:
-        for fields in lines[1:]:
+        for fields in lines:
             digest = fields.pop(4)
             digests[fields[4]] = digest
-    return ["\t".join(fields) for fields in lines], changes.splitlines()
+    return ["\t".join(fields) for fields in lines], changes
 
 
 def reach(path, flags=0):
@@ -307,7 +307,7 @@ def mode_text(found):
 
 
 def inventory_of(found, links):
-    lines = ["Inventory"]
+    lines = []
     for path in sorted(found):
         now, first_name = found[path], min(names_of(found, path))
         kind = KIND_NAMES[stat.S_IFMT(now.st_mode)]

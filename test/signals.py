@@ -6,8 +6,8 @@ import signal
 import subprocess
 import time
 
-CUTOFF = 1_700_000_000
-LATE = CUTOFF + 1000
+from harness import LATE, start
+
 STOPS = [signal.SIGTERM, signal.SIGINT]
 PATHS = sorted(f"{number // 100}/{number:0100}" for number in range(10_000))
 
@@ -19,12 +19,14 @@ def make_late():
         os.utime(f"tree/{folder}", (5, 5))
 
 
-def start(*options):
-    return subprocess.Popen(
-        [os.environ["PROGRAM"], "tree", "--cutoff", str(CUTOFF), *options],
+def start_on_tree(*options):
+    """Its pipes carry bytes, with no buffer."""
+    return start(
+        "tree",
+        *options,
         stdin=subprocess.PIPE,
-        stdout=subprocess.PIPE,
         stderr=subprocess.DEVNULL,
+        encoding=None,
         bufsize=0,
         # A shell has its background jobs ignore Ctrl-C.
         preexec_fn=lambda: signal.signal(signal.SIGINT, signal.SIG_DFL),
@@ -33,14 +35,14 @@ def start(*options):
 
 def whole_report(*options):
     make_late()
-    return start(*options).communicate()[0]
+    return start_on_tree(*options).communicate()[0]
 
 
 def a_signal_after_the_last_step_waits_for_the_report():
     expected = whole_report()
     for stop in STOPS:
         make_late()
-        with start() as tool:
+        with start_on_tree() as tool:
             first = tool.stdout.read(1)  # The rest is more than the 1 MiB that its pipe holds.
             tool.send_signal(stop)
             report = first + tool.stdout.readall()
@@ -58,7 +60,7 @@ def check_ending(tool, printed, report):
 
 def start_on_rules(*options):
     """Returns once the program is reading its rules, which are more than a pipe holds."""
-    tool = start("--rules", "-", *options)
+    tool = start_on_tree("--rules", "-", *options)
     tool.stdin.write(b"#\n" * 100_000)
     return tool
 
@@ -97,7 +99,7 @@ def a_signal_ends_a_wait_for_input_or_for_another_run():
 
 
 def a_second_ctrl_c_ends_a_report_that_nobody_reads():
-    with start() as tool:
+    with start_on_tree() as tool:
         tool.stdout.read(1)
         tool.send_signal(signal.SIGINT)
         time.sleep(2)

@@ -5,11 +5,11 @@ import collections
 import os
 import random
 import stat
-import subprocess
 
-CUTOFF = 1_700_000_000
-OTHER = 1234
-WITHOUT_PRIVILEGES = ["setpriv", "--bounding-set=-all", "--inh-caps=-all"]
+from harness import (
+    EARLY, IS_ROOT, LATE, OTHER_USER, drop_privileges, run, skip, skip_unless_privileges_can_be_dropped,
+)
+
 MODES = {
     "folder": [0o755, 0o775, 0o777, 0o555, 0o1777, 0o2555, 0o2775, 0o3777],
     "file": [0o644, 0o444, 0o755, 0o2755, 0o2555],
@@ -34,8 +34,8 @@ def build(place, noise):
 
     for path in paths:
         at = f"{place}/tree/{path}"
-        os.lchown(at, OTHER if noise.random() < 0.15 else 0, noise.choice([0, 0, OTHER]))
-        time = CUTOFF + noise.choice([-1000, -1000, 1000])
+        os.lchown(at, OTHER_USER if noise.random() < 0.15 else 0, noise.choice([0, 0, OTHER_USER]))
+        time = noise.choice([EARLY, EARLY, LATE])
         os.utime(at, (time, time), follow_symlinks=False)
         if path in ruled:
             had, other = noise.choices(MODES[ruled[path]], k=2)
@@ -53,12 +53,8 @@ def check(place, noise):
     top = f"{place}/tree"
     paths, ruled = build(place, noise)
     old, old_targets = look(top, paths)
-    ended = subprocess.run(
-        [*WITHOUT_PRIVILEGES, os.environ["PROGRAM"], top, "--cutoff", str(CUTOFF), "--rules", "-"],
-        input="".join(f"{kind}\t{mode:04o}\t{path}\n" for path, (kind, mode) in ruled.items()),
-        capture_output=True,
-        text=True,
-    )
+    rules = "".join(f"{kind}\t{mode:04o}\t{path}\n" for path, (kind, mode) in ruled.items())
+    ended = run(top, "--rules", "-", input=rules, preexec_fn=drop_privileges)
     new, new_targets = look(top, paths)
 
     for path in paths:
@@ -77,10 +73,9 @@ def check(place, noise):
     return ended.returncode
 
 
-if os.getuid() != 0 or subprocess.run(" ".join(WITHOUT_PRIVILEGES) + " true", shell=True).returncode:
-    with open(os.environ["SKIP_FILE"], "w") as skip:
-        skip.write("it takes root to make another user's files, and setpriv to drop privileges")
-    raise SystemExit
+if not IS_ROOT:
+    skip("it takes root to make another user's files")
+skip_unless_privileges_can_be_dropped()
 
 seeds = range(int(os.environ.get("SEEDS", 300)))
 exit_codes = collections.Counter(check(str(seed), random.Random(seed)) for seed in seeds)

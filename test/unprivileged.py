@@ -1,42 +1,20 @@
 #!/usr/bin/env python3
 # Runs the tool with no privileges, on read-only folders and another user's files.
-#
-# Run as root, this keeps its user ID, but starts the tool with no capabilities. The kernel then
-# checks modes and owners as it does for an ordinary user. Only root can make another user's files,
-# so for anyone else those cases are left out.
-import ctypes
+# Only root can make another user's files, so for anyone else those cases are left out.
 import hashlib
 import os
 import stat
-import subprocess
 
-CUTOFF = 1_700_000_000
-EARLY, LATE = CUTOFF - 1000, CUTOFF + 1000
-IS_ROOT = os.getuid() == 0
-OTHER_USER = 1234
-PR_CAPBSET_DROP = 24
+import harness
+from harness import CUTOFF, EARLY, IS_ROOT, LATE, OTHER_USER, drop_privileges, report_of
 
 
-def drop_capabilities():
-    """A program that root starts gets the capabilities of the bounding set, so empty that."""
-    if IS_ROOT:
-        with open("/proc/sys/kernel/cap_last_cap") as file:
-            for capability in range(int(file.read()) + 1):
-                ctypes.CDLL(None).prctl(PR_CAPBSET_DROP, capability, 0, 0, 0)
+def run(tree, *arguments, **options):
+    return harness.run(tree, *arguments, preexec_fn=drop_privileges, **options)
 
 
-def start(*command):
-    return subprocess.run(command, capture_output=True, text=True, preexec_fn=drop_capabilities)
-
-
-def run(tree, *options):
-    return start(os.environ["PROGRAM"], tree, "--cutoff", str(CUTOFF), *options)
-
-
-def changes_by(tree, *options):
-    ended = run(tree, *options)
-    assert ended.returncode == 0, ended.stderr
-    return ended.stdout.split("\nChanges\n")[1].splitlines()
+def changes_by(tree, *arguments):
+    return report_of(run(tree, *arguments)).changes
 
 
 def make_file(path, mode, time=LATE, owner=None):
@@ -267,12 +245,10 @@ def a_folder_is_not_lent_write_permission_at_the_cost_of_its_set_group_id_bit():
     assert ended.returncode == 1 and details("grouped/d")[0] == 0o2555, ended
 
     # The bit is safe with privileges, and for a member of the group.
-    command = [os.environ["PROGRAM"], "grouped", "--cutoff", str(CUTOFF), *rules("folder 2555 d")]
-    member = {"preexec_fn": drop_capabilities}
-    for who in [{}, {"group": OTHER_USER, **member}, {"extra_groups": [OTHER_USER], **member}]:
+    for run_as, who in [(harness.run, {}), (run, {"group": OTHER_USER}), (run, {"extra_groups": [OTHER_USER]})]:
         os.remove("grouped/d/link")
         os.symlink("./a", "grouped/d/link")
-        ended = subprocess.run(command, capture_output=True, **who)
+        ended = run_as("grouped", *rules("folder 2555 d"), **who)
         assert ended.returncode == 0 and details("grouped/d")[0] == 0o2555, ended
 
 
@@ -302,9 +278,7 @@ def whatever_stops_a_run_the_next_ends_as_if_nothing_had():
             os.utime(f"{tree}/{folder}", (EARLY, EARLY))
 
     def inventory(tree):
-        ended = run(tree, *pair)
-        assert ended.returncode == 0, ended
-        return ended.stdout.split("\nChanges\n")[0].splitlines()[1:]
+        return report_of(run(tree, *pair)).inventory
 
     pair = ["--pair", "a/shared", "a/own"]
     build("unhindered")
@@ -363,9 +337,8 @@ def another_users_closed_file_is_refused_before_anything_is_altered():
 def another_users_shared_file_is_only_copied_for_its_digest_without_privileges():
     stored = share("lent/theirs", 0o644, OTHER_USER)
     os.utime(stored, (EARLY, EARLY))
-    command = [os.environ["PROGRAM"], "lent", "--cutoff", str(CUTOFF), "--digests"]
     for options in [[], ["--dry-run"]]:
-        check_digests(subprocess.run(command + options, capture_output=True, text=True), "theirs")
+        check_digests(harness.run("lent", "--digests", *options), "theirs")
         assert os.path.samefile(stored, "lent/theirs") and os.stat(stored).st_atime == EARLY
 
     ended = run("lent", "--digests", "--dry-run")
@@ -378,11 +351,7 @@ def another_users_shared_file_is_only_copied_for_its_digest_without_privileges()
     assert changes_by("lent", "--digests") == [] and os.stat("lent/theirs").st_atime == EARLY
 
 
-make_file("probe/unreadable", 0)
-if start("cat", "probe/unreadable").returncode == 0:
-    with open(os.environ["SKIP_FILE"], "w") as skip:
-        skip.write("the tool can't be started without privileges here")
-    raise SystemExit
+harness.skip_unless_privileges_can_be_dropped()
 
 a_read_only_tree_is_normalized()
 folders_that_are_ruled_read_only_get_their_links_and_copies()
