@@ -6,7 +6,7 @@ import os
 import random
 import time
 
-from harness import CUTOFF, EARLY, MEBIBYTE, finish, report_of, start
+from harness import CUTOFF, EARLY, MEBIBYTE, finish, report_of, run_tests, start
 
 
 def changes_by(tool):
@@ -36,7 +36,7 @@ def check_times(tree, names, changes):
         assert accessed == (CUTOFF if name in listed else EARLY), (tree, name, accessed)
 
 
-def two_runs_at_once_leave_shared_files_their_times():
+def test_two_runs_at_once_leave_shared_files_their_times():
     for attempt in range(3):
         trees = [f"pair{attempt}/one", f"pair{attempt}/two"]
         names = build(trees, [MEBIBYTE] * 200)
@@ -45,7 +45,7 @@ def two_runs_at_once_leave_shared_files_their_times():
             check_times(tree, names, listed)
 
 
-def a_dry_run_gives_the_next_run_nothing_to_copy():
+def test_a_dry_run_gives_the_next_run_nothing_to_copy():
     build(["dry/t", "dry/s"], [1], 1000)
     changes_by(start("dry/t", "--dry-run", "--digests"))
     assert os.stat("dry/s/0").st_atime == 1000
@@ -53,7 +53,7 @@ def a_dry_run_gives_the_next_run_nothing_to_copy():
     assert os.path.samefile("dry/t/0", "dry/s/0")
 
 
-def any_runs_may_read_the_same_files_at_once(seed):
+def check_runs_at_once(seed):
     """Each run takes digests, copies every file, or does both, and dry ones may share a tree."""
     noise = random.Random(seed)
     store, *trees = [f"{seed}/{name}" for name in ["store", "one", "two", "three"]]
@@ -75,7 +75,12 @@ def any_runs_may_read_the_same_files_at_once(seed):
     check_times(store, names, [])
 
 
-def another_programs_lock_on_a_file_holds_no_run_up():
+def test_any_runs_may_read_the_same_files_at_once():
+    for seed in range(int(os.environ.get("SEEDS", 12))):
+        check_runs_at_once(seed)
+
+
+def test_another_programs_lock_on_a_file_holds_no_run_up():
     names = build(["locked/t", "locked/s"], [1] * 4)
     files = [open(f"locked/s/{name}", "r+") for name in names]
     locks = itertools.product([fcntl.flock, fcntl.lockf], [fcntl.LOCK_SH, fcntl.LOCK_EX])
@@ -84,8 +89,4 @@ def another_programs_lock_on_a_file_holds_no_run_up():
     check_times("locked/t", names, changes_by(start("locked/t", "--digests")))
 
 
-two_runs_at_once_leave_shared_files_their_times()
-a_dry_run_gives_the_next_run_nothing_to_copy()
-for seed in range(int(os.environ.get("SEEDS", 12))):
-    any_runs_may_read_the_same_files_at_once(seed)
-another_programs_lock_on_a_file_holds_no_run_up()
+run_tests()

@@ -1,10 +1,11 @@
-# What the scripts share: starting the program, reading its report and dropping privileges. With no
-# #! line, this isn't run as a script itself.
+# What the scripts share: starting the program, reading its report, dropping privileges and
+# running their tests. With no #! line, this isn't run as a script itself.
 import collections
 import ctypes
 import os
 import shlex
 import subprocess
+import sys
 import tempfile
 
 CUTOFF = 1_700_000_000
@@ -85,3 +86,18 @@ def skip(why):
     with open(os.environ["SKIP_FILE"], "w") as file:
         file.write(why)
     raise SystemExit
+
+
+def needs_root(test):
+    """Only root can make another user's files, so for anyone else this test is left out."""
+    return test if IS_ROOT else lambda: print("left out, since it needs root")
+
+
+def run_tests():
+    """Runs each of the script's functions whose name begins with test_, in their order."""
+    script = vars(sys.modules["__main__"])
+    names = [name for name in script if name.startswith("test_")]
+    assert names, "the script has no tests"
+    for name in names:
+        print(name)
+        script[name]()

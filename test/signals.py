@@ -6,7 +6,7 @@ import signal
 import subprocess
 import time
 
-from harness import LATE, start
+from harness import LATE, run_tests, start
 
 STOPS = [signal.SIGTERM, signal.SIGINT]
 PATHS = sorted(f"{number // 100}/{number:0100}" for number in range(10_000))
@@ -38,7 +38,7 @@ def whole_report(*options):
     return start_on_tree(*options).communicate()[0]
 
 
-def a_signal_after_the_last_step_waits_for_the_report():
+def test_a_signal_after_the_last_step_waits_for_the_report():
     expected = whole_report()
     for stop in STOPS:
         make_late()
@@ -65,7 +65,7 @@ def start_on_rules(*options):
     return tool
 
 
-def a_signal_may_come_at_any_moment():
+def test_a_signal_may_come_at_any_moment():
     for options in [[], ["--digests"], ["--digests", "--dry-run"]]:
         report = whole_report(*options)
         make_late()
@@ -83,7 +83,7 @@ def a_signal_may_come_at_any_moment():
             check_ending(tool, printed, report)
 
 
-def a_signal_ends_a_wait_for_input_or_for_another_run():
+def test_a_signal_ends_a_wait_for_input_or_for_another_run():
     make_late()
     other_run = os.open("tree", os.O_RDONLY)
     fcntl.flock(other_run, fcntl.LOCK_EX)
@@ -98,7 +98,7 @@ def a_signal_ends_a_wait_for_input_or_for_another_run():
     os.close(other_run)
 
 
-def a_second_ctrl_c_ends_a_report_that_nobody_reads():
+def test_a_second_ctrl_c_ends_a_report_that_nobody_reads():
     with start_on_tree() as tool:
         tool.stdout.read(1)
         tool.send_signal(signal.SIGINT)
@@ -112,7 +112,4 @@ for path in PATHS:
     os.mknod(f"tree/{path}")
 whole_report()  # From now on, only the files' times need a change.
 
-a_signal_after_the_last_step_waits_for_the_report()
-a_signal_may_come_at_any_moment()
-a_signal_ends_a_wait_for_input_or_for_another_run()
-a_second_ctrl_c_ends_a_report_that_nobody_reads()
+run_tests()

@@ -1,12 +1,11 @@
 #!/usr/bin/env python3
 # Runs the tool with no privileges, on read-only folders and another user's files.
-# Only root can make another user's files, so for anyone else those cases are left out.
 import hashlib
 import os
 import stat
 
 import harness
-from harness import CUTOFF, EARLY, IS_ROOT, LATE, OTHER_USER, drop_privileges, report_of
+from harness import CUTOFF, EARLY, LATE, OTHER_USER, drop_privileges, needs_root, report_of
 
 
 def run(tree, *arguments, **options):
@@ -45,7 +44,7 @@ def own(mode, time=CUTOFF):
     return mode, time, os.getuid()
 
 
-def a_read_only_tree_is_normalized():
+def test_a_read_only_tree_is_normalized():
     stored = share("sealed/lib/shared", 0o644)
     os.setxattr(stored, "user.origin", b"build 7")
     os.chmod(stored, 0o444)
@@ -70,7 +69,7 @@ def rules(*lines):
     return "--rules", "rules"
 
 
-def folders_that_are_ruled_read_only_get_their_links_and_copies():
+def test_folders_that_are_ruled_read_only_get_their_links_and_copies():
     stored = share("ruled/bin/su", 0o4755)
     make_file("ruled/lib/shadow", 0o600)
     os.symlink(os.path.abspath("ruled/bin/su"), "ruled/lib/link")
@@ -91,7 +90,7 @@ def folders_that_are_ruled_read_only_get_their_links_and_copies():
         os.chmod(folder, 0o755)
 
 
-def hard_links_are_altered_in_a_folder_that_is_ruled_like_tmp():
+def test_hard_links_are_altered_in_a_folder_that_is_ruled_like_tmp():
     share("open/tmp/shared", 0o600)
     make_file("open/tmp/one", 0o600)
     os.link("open/tmp/one", "open/two")
@@ -107,7 +106,8 @@ def hard_links_are_altered_in_a_folder_that_is_ruled_like_tmp():
     assert changes_by("open", *options) == [] and os.readlink("open/tmp/link") == "one"
 
 
-def a_set_id_copy_with_another_owner_or_group_is_never_put_in_place():
+@needs_root
+def test_a_set_id_copy_with_another_owner_or_group_is_never_put_in_place():
     for number, owners in enumerate([(OTHER_USER, 0), (0, OTHER_USER)]):
         for had, ruled in [(0o4755, "4755"), (0o755, "4755"), (0o2755, "2755")]:
             tree = f"set-id-{number}-{had}"
@@ -120,7 +120,8 @@ def a_set_id_copy_with_another_owner_or_group_is_never_put_in_place():
             assert details(stored) == (had, LATE, owners[0])
 
 
-def a_set_group_id_bit_that_linux_drops_stops_the_run():
+@needs_root
+def test_a_set_group_id_bit_that_linux_drops_stops_the_run():
     make_file("dropped/wall", 0o755)
     os.chown("dropped/wall", -1, OTHER_USER)
     ended = run("dropped", *rules("file 2755 wall"))
@@ -136,14 +137,14 @@ def a_set_group_id_bit_that_linux_drops_stops_the_run():
     assert os.path.samefile(stored, "inherited/wall")
 
 
-def a_leftover_is_removed_from_a_read_only_tree():
+def test_a_leftover_is_removed_from_a_read_only_tree():
     make_file("killed/.normalize-tree-staging/0-0", 0o600)
     os.chmod("killed", 0o555)
     assert "removed\t.normalize-tree-staging" in changes_by("killed")
     assert os.listdir("killed") == []
 
 
-def a_folder_that_cannot_be_read_or_searched_is_refused():
+def test_a_folder_that_cannot_be_read_or_searched_is_refused():
     make_file("closed/a", 0o600)
     make_file("closed/folder/b", 0o600)
     for mode in [0o300, 0o600]:
@@ -154,7 +155,7 @@ def a_folder_that_cannot_be_read_or_searched_is_refused():
         assert details("closed/a") == own(0o600, LATE)
 
 
-def a_shared_file_that_cannot_be_read_stays_as_it_is():
+def test_a_shared_file_that_cannot_be_read_stays_as_it_is():
     stored = share("secret/a", 0o200)
     ended = run("secret")
     assert ended.returncode == 1 and "access is denied" in ended.stderr, ended
@@ -162,7 +163,7 @@ def a_shared_file_that_cannot_be_read_stays_as_it_is():
     assert details("secret/a") == details(stored) == own(0o200, LATE)
 
 
-def a_link_through_a_closed_folder_outside_stays():
+def test_a_link_through_a_closed_folder_outside_stays():
     make_file("near/a", 0o644)
     os.makedirs("private/below")
     targets = {"below": "../private/below/../../near/a", "back": "../private/../near/a"}
@@ -174,7 +175,8 @@ def a_link_through_a_closed_folder_outside_stays():
     assert {name: os.readlink(f"near/{name}") for name in targets} == targets
 
 
-def another_users_shared_file_gets_a_copy_of_our_own():
+@needs_root
+def test_another_users_shared_file_gets_a_copy_of_our_own():
     stored = share("borrowed/program", 0o4755, OTHER_USER)
     os.mkfifo("store/pipe", 0o666)
     os.symlink("program", "store/link")
@@ -191,13 +193,15 @@ def another_users_shared_file_gets_a_copy_of_our_own():
     assert [details(path) for path in outside] == before
 
 
-def another_users_file_that_needs_nothing_is_no_obstacle():
+@needs_root
+def test_another_users_file_that_needs_nothing_is_no_obstacle():
     make_file("tidy/theirs", 0o644, EARLY, OTHER_USER)
     changes_by("tidy")
     assert details("tidy/theirs") == (0o644, EARLY, OTHER_USER)
 
 
-def another_users_source_stops_the_run_with_its_pair_in_order():
+@needs_root
+def test_another_users_source_stops_the_run_with_its_pair_in_order():
     make_file("mixed/source", 0o644, LATE, OTHER_USER)
     make_file("mixed/cache", 0o644, LATE + 1)
     ended = run("mixed", "--pair", "source", "cache")
@@ -206,7 +210,8 @@ def another_users_source_stops_the_run_with_its_pair_in_order():
     assert details("mixed/cache") == own(0o644, LATE + 1)
 
 
-def another_users_folder_stops_the_run_and_loses_nothing():
+@needs_root
+def test_another_users_folder_stops_the_run_and_loses_nothing():
     stored = share("foreign/theirs/a", 0o600)
     os.chmod("foreign/theirs", 0o755)
     os.chown("foreign/theirs", OTHER_USER, OTHER_USER)
@@ -216,7 +221,8 @@ def another_users_folder_stops_the_run_and_loses_nothing():
     assert details("foreign/theirs/a") == details(stored) == own(0o600, LATE)
 
 
-def a_stop_at_another_users_writable_folder_keeps_its_time_and_its_pair():
+@needs_root
+def test_a_stop_at_another_users_writable_folder_keeps_its_time_and_its_pair():
     for tree, folder in [("team", "lib"), ("team-top", ".")]:
         make_file(f"{tree}/lib/a", 0o644, EARLY)
         make_file(f"{tree}/index", 0o644, EARLY + 100)
@@ -236,7 +242,8 @@ def a_stop_at_another_users_writable_folder_keeps_its_time_and_its_pair():
         assert details(f"{tree}/{folder}") == own(0o775, EARLY)
 
 
-def a_folder_is_not_lent_write_permission_at_the_cost_of_its_set_group_id_bit():
+@needs_root
+def test_a_folder_is_not_lent_write_permission_at_the_cost_of_its_set_group_id_bit():
     make_file("grouped/d/a", 0o644)
     os.symlink(os.path.abspath("grouped/d/a"), "grouped/d/link")
     os.chown("grouped/d", -1, OTHER_USER)
@@ -252,7 +259,8 @@ def a_folder_is_not_lent_write_permission_at_the_cost_of_its_set_group_id_bit():
         assert ended.returncode == 0 and details("grouped/d")[0] == 0o2555, ended
 
 
-def a_stop_at_another_users_folder_leaves_hard_links_as_one_file():
+@needs_root
+def test_a_stop_at_another_users_folder_leaves_hard_links_as_one_file():
     stored = share("parted/a", 0o600)
     os.mkdir("parted/theirs")
     os.link(stored, "parted/theirs/b")
@@ -262,7 +270,8 @@ def a_stop_at_another_users_folder_leaves_hard_links_as_one_file():
     assert os.path.samefile("parted/a", "parted/theirs/b")
 
 
-def whatever_stops_a_run_the_next_ends_as_if_nothing_had():
+@needs_root
+def test_whatever_stops_a_run_the_next_ends_as_if_nothing_had():
     def build(tree):
         stored = share(f"{tree}/a/shared", 0o600)
         make_file(f"{tree}/a/own", 0o600)
@@ -298,7 +307,7 @@ def check_digests(ended, *paths):
         assert f"\t8\t{hashlib.sha256(b'contents').hexdigest()}\t{path}\n" in ended.stdout, ended
 
 
-def files_have_digests_if_they_can_be_read_before_or_after():
+def test_files_have_digests_if_they_can_be_read_before_or_after():
     make_file("hashed/opened", 0, EARLY)
     make_file("hashed/shadow", 0o600, EARLY)
     stored = share("hashed/tidy", 0o644)
@@ -317,7 +326,8 @@ def files_have_digests_if_they_can_be_read_before_or_after():
     assert details("hashed/shadow") == own(0, EARLY) and os.stat("hashed/opened").st_atime == EARLY
 
 
-def another_users_file_is_not_left_late_for_its_digest():
+@needs_root
+def test_another_users_file_is_not_left_late_for_its_digest():
     make_file("unhashed/theirs", 0o644, EARLY, OTHER_USER)
     for options in [[], ["--dry-run"]]:
         ended = run("unhashed", "--digests", *options)
@@ -325,7 +335,8 @@ def another_users_file_is_not_left_late_for_its_digest():
         assert os.stat("unhashed/theirs").st_atime == EARLY
 
 
-def another_users_closed_file_is_refused_before_anything_is_altered():
+@needs_root
+def test_another_users_closed_file_is_refused_before_anything_is_altered():
     make_file("locked/ours", 0o600)
     for mode in [0, 0o600]:
         make_file("locked/theirs", mode, LATE, OTHER_USER)
@@ -334,7 +345,8 @@ def another_users_closed_file_is_refused_before_anything_is_altered():
         assert details("locked/ours") == own(0o600, LATE)
 
 
-def another_users_shared_file_is_only_copied_for_its_digest_without_privileges():
+@needs_root
+def test_another_users_shared_file_is_only_copied_for_its_digest_without_privileges():
     stored = share("lent/theirs", 0o644, OTHER_USER)
     os.utime(stored, (EARLY, EARLY))
     for options in [[], ["--dry-run"]]:
@@ -352,26 +364,4 @@ def another_users_shared_file_is_only_copied_for_its_digest_without_privileges()
 
 
 harness.skip_unless_privileges_can_be_dropped()
-
-a_read_only_tree_is_normalized()
-folders_that_are_ruled_read_only_get_their_links_and_copies()
-hard_links_are_altered_in_a_folder_that_is_ruled_like_tmp()
-a_leftover_is_removed_from_a_read_only_tree()
-a_folder_that_cannot_be_read_or_searched_is_refused()
-a_shared_file_that_cannot_be_read_stays_as_it_is()
-a_link_through_a_closed_folder_outside_stays()
-files_have_digests_if_they_can_be_read_before_or_after()
-if IS_ROOT:
-    another_users_shared_file_gets_a_copy_of_our_own()
-    another_users_file_that_needs_nothing_is_no_obstacle()
-    another_users_source_stops_the_run_with_its_pair_in_order()
-    another_users_folder_stops_the_run_and_loses_nothing()
-    whatever_stops_a_run_the_next_ends_as_if_nothing_had()
-    a_stop_at_another_users_writable_folder_keeps_its_time_and_its_pair()
-    a_folder_is_not_lent_write_permission_at_the_cost_of_its_set_group_id_bit()
-    a_stop_at_another_users_folder_leaves_hard_links_as_one_file()
-    a_set_id_copy_with_another_owner_or_group_is_never_put_in_place()
-    a_set_group_id_bit_that_linux_drops_stops_the_run()
-    another_users_file_is_not_left_late_for_its_digest()
-    another_users_shared_file_is_only_copied_for_its_digest_without_privileges()
-    another_users_closed_file_is_refused_before_anything_is_altered()
+harness.run_tests()
