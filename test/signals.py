@@ -6,7 +6,7 @@ import signal
 import subprocess
 import time
 
-from harness import LATE, run_tests, start
+from harness import LATE, MEBIBYTE, finish, run_tests, start
 
 STOPS = [signal.SIGTERM, signal.SIGINT]
 PATHS = sorted(f"{number // 100}/{number:0100}" for number in range(10_000))
@@ -96,6 +96,31 @@ def test_a_signal_ends_a_wait_for_input_or_for_another_run():
                 tool.send_signal(stop)
                 assert (tool.wait(60), tool.stdout.readall()) == (1, b"Changes\n"), tool
     os.close(other_run)
+
+
+def test_a_signal_waits_for_the_file_that_is_being_read_to_get_its_access_time_back():
+    os.mkdir("large")
+    paths = [f"large/{number}" for number in range(100)]
+    for path in paths + ["probe"]:
+        with open(path, "wb") as file:
+            file.truncate(100 * MEBIBYTE)
+        os.utime(path, (5, 5))
+
+    def was_read(path):
+        return os.stat(path).st_atime != 5
+
+    with open("probe", "rb") as file:
+        file.read(1)
+    if not was_read("probe"):  # Some disks keep no access times.
+        return
+
+    with start("large", "--digests") as tool:
+        while tool.poll() is None and not any(map(was_read, paths)):
+            pass
+        tool.terminate()
+        ended = finish(tool)
+    assert (ended.returncode, ended.stdout) == (1, "Changes\n"), ended
+    assert not any(map(was_read, paths))
 
 
 def test_a_second_ctrl_c_ends_a_report_that_nobody_reads():
