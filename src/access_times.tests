@@ -1,6 +1,5 @@
 import system { FakeDisk }
-import ./fixtures { early, file, folder, late, set_time }
-import ./scan
+import ./fixtures { early, file, late, scanned_file, set_time }
 
 with Fs, Disk, FileInfo, FileControl = FakeDisk.new()
 
@@ -20,15 +19,8 @@ test "a disk without locks holds no reader up" {
 }
 
 test "a time that the scan saw during another run's turn isn't the one to put back" {
-  folder("t")
-  file("t/a")
-  set_time("t/a", late)
-  top = io.Folder.open_to_edit("/t")
-  node = Node {
-    ..scan.read_tree(top).nodes[1],
-    lasting_read: each(none, some(:list), some(:digest)),
-  }
-
+  (top, scanned) = scanned_file(time: late)
+  node = Node { ..scanned, lasting_read: each(none, some(:list), some(:digest)) }
   set_time("t/a", early)
   expect before_reading(top.open("a"), node) == FileTime.from_seconds(early)
 }

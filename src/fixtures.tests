@@ -3,6 +3,8 @@ import file_details
 import io
 import system { FileTime }
 import unix { FileControl, Metadata }
+import ./scan
+import ./tree { Node }
 
 // Times, in seconds since 1970.
 pub const early = 1_600_000_000   // 2020-09-13T12:26:40Z
@@ -58,4 +60,19 @@ pub fn contents(path: Str) -> Text { root().read_text(path) }
 
 pub fn target(path: Str) -> Text {
   system.decode_file_name(file_details.link_target_in(root(), path))
+}
+
+// Scans the tree /t, which holds one entry, and returns its top and that entry's node.
+pub fn scan_one_entry() -> (io.Folder, Node) {
+  top = io.Folder.open_to_edit("/t")
+  [_, node] = scan.read_tree(top).nodes else panic("/t doesn't hold just one entry")
+  (top, node)
+}
+
+// Builds and scans a tree that holds just the file t/a.
+pub fn scanned_file(contents: Str = "", mode: Int = 0o644, time: Int = early) -> (io.Folder, Node) {
+  folder("t")
+  file("t/a", contents, mode)
+  set_time("t/a", time)
+  scan_one_entry()
 }

@@ -1,8 +1,7 @@
 import system { FakeDisk, FileTime }
 import ./fixtures {
-  contents, details, early, file, folder, hard_link, late, link, paths_in, set_time,
+  contents, details, early, file, folder, hard_link, late, link, paths_in, scan_one_entry, set_time,
 }
-import ./scan
 
 with Fs, Disk, FileInfo, FileControl = FakeDisk.new()
 
@@ -20,8 +19,7 @@ fn share(mode: Int) {
 }
 
 fn stage(new_mode: Mode) -> (io.Folder, Node, Staging) {
-  top = io.Folder.open_to_edit("/t")
-  node = copy scan.read_tree(top).nodes[1]
+  (top, node) = scan_one_entry()
   staged = create(top)
   staged.add(top, 0, node, "", new_mode)
   (top, node, staged)
@@ -73,8 +71,7 @@ test "a shared link keeps the access time that another run has put back since th
   link("store", "x")
   hard_link("t/a", "store")
   set_time("store", late)
-  top = io.Folder.open_to_edit("/t")
-  node = copy scan.read_tree(top).nodes[1]
+  (top, node) = scan_one_entry()
   set_time("store", early)
   create(top).add(top, 0, node, "x", 0o777)
   expect details("store").accessed == FileTime.from_seconds(early)
