@@ -11,6 +11,22 @@ pub const early = 1_600_000_000   // 2020-09-13T12:26:40Z
 pub const cutoff = 1_700_000_000  // 2023-11-14T22:13:20Z
 pub const late = 1_800_000_000    // 2027-01-15T08:00:00Z
 
+// The numbers by which Linux tells file systems apart.
+pub const ext4 = 0xef53
+pub const fuse = 0x6573_5546
+
+// Contents, with the digests that sha256sum gives them.
+pub table Sample | contents: Str | digest: Str {
+  empty          | ""            | "e3b0c44298fc1c149afbf4c8996fb92427ae41e4649b934ca495991b7852b855"
+  abc            | "abc"         | "ba7816bf8f01cfea414140de5dae2223b00361a396177a9cb410ff61f20015ad"
+  abd            | "abd"         | "a52d159f262b2c6ddb724a61840befc36eb30c88877a4030b65cbe86298449c9"
+  source         | "(app)\n"     | "2e36321b78a143393d4c4a7ef79b05870fcde6abf4a589cfc6eed31307fccd72"
+  cache          | ";ELC\n"      | "1a0c55988f13f70c8473594eaa76c018f7b054b91b9e715d7f91e9a5c6564c69"
+  key            | "key\n"       | "a7998f247bd965694ff227fa325c81169a07471a8b6808d3e002a486c4e65975"
+  su             | "su\n"        | "d928f50882dafa9d44254d694a9c1a6d56e9aaae3d5ecb39d82cbaaad56b2a9e"
+  x              | "x"           | "2d711642b726b04401627ca9fbac32f5c8530fb1903cc4db02258717921a4881"
+}
+
 // Paths here are relative to the machine's root.
 fn root() -> io.Folder { io.Folder.open_to_edit("/") }
 

@@ -6,8 +6,8 @@ import server/scenarios {
   start_command,
 }
 import ./fixtures {
-  contents, cutoff, details, early, file, folder, hard_link, late, link, paths_in, set_all_times,
-  set_mode, set_time, target,
+  Sample, contents, cutoff, details, early, ext4, file, folder, fuse, hard_link, late, link,
+  paths_in, set_all_times, set_mode, set_time, target,
 }
 
 fn with_tree(scene: fn()) {
@@ -28,6 +28,40 @@ fn changes_by(arguments: Str, input: Str = "") -> List<Text> {
 fn refusal(message: Str) -> CommandResult {
   CommandResult { exit_code: 2, stderr: "normalize-tree: {message}\n" }
 }
+
+// Runs the tool, which mustn't so much as try to change the disk.
+fn run_without_writing(arguments: Str, input: Str = "") -> CommandResult {
+  tried_before = main_host().edit_disk(disk => disk.changes_tried)
+  ended = run_command(arguments, input: input)
+  expect main_host().edit_disk(disk => disk.changes_tried) == tried_before
+  ended
+}
+
+// Makes files whose times are late, and in the order given.
+fn built_in_order(names: [Str]) {
+  for at, name in names {
+    file("t/{name}")
+    set_time("t/{name}", late, at)
+  }
+}
+
+fn seconds_before_cutoff(name: Str) -> Int { cutoff - details("t/{name}").modified.seconds }
+
+// A tree that needs every kind of change.
+fn untidy_tree() {
+  folder("t/d", 0o700)
+  file("store", "shared", mode: 0o600)
+  hard_link("t/d/shared", "store")
+  link("t/d/link", "/t/source")
+  built_in_order(["source", "cache"])
+  set_time("t/d", early)
+}
+
+// The arguments for `untidy_tree`.
+const normalize = "/t --pair source cache"
+
+// The arguments for rules on standard input.
+const ruled = "/t --rules -"
 
 test "the inventory is sorted by path, and shows both kinds of link" with scenarios {
   with_tree(() => {
@@ -152,11 +186,9 @@ test "any run is refused while FAKEROOTKEY is set and not empty" with scenarios 
     untidy_tree()
     key = "FAKEROOTKEY={each("1234", "0", "false", "' '")}"
     arguments = "{normalize} {each("", "--dry-run")} {each("", "--digests")}"
-    changes_before = main_host().edit_disk(disk => disk.changes_tried)
-    expect run_command("{key} {arguments}")
+    expect run_without_writing("{key} {arguments}")
       == refusal("it can't run under fakeroot, where tar would see other details than it does")
 
-    expect main_host().edit_disk(disk => disk.changes_tried) == changes_before
     expect run_command("{key} --help") == run_command("--help")
     expect run_command("FAKEROOTKEY= {arguments}").exit_code == 0
   })
@@ -293,16 +325,6 @@ test "each name of a hard-linked symbolic link is rewritten for its own folder" 
   })
 }
 
-// Makes files whose times are late, and in the order given.
-fn built_in_order(names: [Str]) {
-  for at, name in names {
-    file("t/{name}")
-    set_time("t/{name}", late, at)
-  }
-}
-
-fn seconds_before_cutoff(name: Str) -> Int { cutoff - details("t/{name}").modified.seconds }
-
 test "pairs come from options and from a list, and may be named through links" with scenarios {
   with_tree(() => {
     built_in_order(["a.y", "a.c", "a.o", "other"])
@@ -426,25 +448,11 @@ test "pairs from a file and from standard input make one chain, back to before 1
   })
 }
 
-// A tree that needs every kind of change.
-fn untidy_tree() {
-  folder("t/d", 0o700)
-  file("store", "shared", mode: 0o600)
-  hard_link("t/d/shared", "store")
-  link("t/d/link", "/t/source")
-  built_in_order(["source", "cache"])
-  set_time("t/d", early)
-}
-
-const normalize = "/t --pair source cache"
-
 test "a dry run prints what a real one does, and alters nothing" with scenarios {
   with_tree(() => {
     untidy_tree()
     set_all_times("t", late)
-    changes_before = main_host().edit_disk(disk => disk.changes_tried)
-    dry = run_command("{normalize} --dry-run")
-    expect main_host().edit_disk(disk => disk.changes_tried) == changes_before
+    dry = run_without_writing("{normalize} --dry-run")
 
     set_all_times("t", late)  // Reading a folder moves its access time.
     expect dry.exit_code == 0 and dry == run_command(normalize)
@@ -485,10 +493,6 @@ test "whatever fails, nothing is lost, and the next run finishes the job" with s
     expect contents("t/d/shared") == "shared" and target("t/d/link") == "../source"
   })
 }
-
-// The numbers by which Linux tells file systems apart.
-const ext4 = 0xef53
-const fuse = 0x6573_5546
 
 test "a finished run survives a power cut, even on a disk that can't be synced whole"
     with scenarios {
@@ -532,8 +536,6 @@ test "a file that can't be read still gets its mode" with scenarios {
     expect changes_by("/t").has("mode\ta\t0000\t0644")
   })
 }
-
-const ruled = "/t --rules -"
 
 test "the last line that matches a file gives its mode, and others still count" with scenarios {
   with_tree(() => {
@@ -588,10 +590,9 @@ test "a bad rule is refused by its file and line, and nothing is altered" with s
     for line in BadLine.all {
       text = "# Modes\n\nfile\t600\t**\n{line.text}\n"
       file("rules", text)
-      changes_before = main_host().edit_disk(disk => disk.changes_tried)
-      expect run_command("/t --rules /rules") == refusal("/rules: line 4 {line.message}")
-      expect run_command(ruled, input: text) == refusal("standard input: line 4 {line.message}")
-      expect main_host().edit_disk(disk => disk.changes_tried) == changes_before
+      expect run_without_writing("/t --rules /rules") == refusal("/rules: line 4 {line.message}")
+      expect run_without_writing(ruled, input: text)
+        == refusal("standard input: line 4 {line.message}")
     }
   })
 }
@@ -989,18 +990,6 @@ test "a staged root gets its deliberate modes and its pairs from rules" with sce
   })
 }
 
-// Contents, with the digests that sha256sum gives them.
-table Sample | contents: Str | digest: Str {
-  empty      | ""            | "e3b0c44298fc1c149afbf4c8996fb92427ae41e4649b934ca495991b7852b855"
-  abc        | "abc"         | "ba7816bf8f01cfea414140de5dae2223b00361a396177a9cb410ff61f20015ad"
-  abd        | "abd"         | "a52d159f262b2c6ddb724a61840befc36eb30c88877a4030b65cbe86298449c9"
-  source     | "(app)\n"     | "2e36321b78a143393d4c4a7ef79b05870fcde6abf4a589cfc6eed31307fccd72"
-  cache      | ";ELC\n"      | "1a0c55988f13f70c8473594eaa76c018f7b054b91b9e715d7f91e9a5c6564c69"
-  key        | "key\n"       | "a7998f247bd965694ff227fa325c81169a07471a8b6808d3e002a486c4e65975"
-  su         | "su\n"        | "d928f50882dafa9d44254d694a9c1a6d56e9aaae3d5ecb39d82cbaaad56b2a9e"
-  x          | "x"           | "2d711642b726b04401627ca9fbac32f5c8530fb1903cc4db02258717921a4881"
-}
-
 test "digests tell files of one size apart, and are all that the option adds" with scenarios {
   with_tree(() => {
     folder("t/lib")
@@ -1111,9 +1100,7 @@ test "a dry run prints the digests, and still makes no change" with scenarios {
     file(`t/a\b`, Sample.x.contents)
     _ = changes_by("/t")
 
-    changes_before = main_host().edit_disk(disk => disk.changes_tried)
-    ended = run_command("{ruled} --digests --dry-run", input: "file\t4755\tbin/su\n")
-    expect main_host().edit_disk(disk => disk.changes_tried) == changes_before
+    ended = run_without_writing("{ruled} --digests --dry-run", input: "file\t4755\tbin/su\n")
     expect ended == CommandResult {
       stdout: """
         Inventory
