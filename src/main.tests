@@ -1,4 +1,5 @@
-// These tests run the real main on a simulated machine, where the tree is /t.
+// These tests run the real main on a simulated machine, where the tree is /t. Those here are about
+// the command as a whole. The rest are in runs/, by subject, and share the helpers that come first.
 import system { FileTime }
 import unix
 import server/scenarios {
@@ -10,7 +11,7 @@ import ./fixtures {
   paths_in, set_all_times, set_mode, set_time, target,
 }
 
-fn with_tree(scene: fn()) {
+pub fn with_tree(scene: fn()) {
   scenarios.run(main, autostart: false, settings: ["SOURCE_DATE_EPOCH={cutoff}"], () => {
     folder("t")
     scene()
@@ -18,19 +19,19 @@ fn with_tree(scene: fn()) {
 }
 
 // Runs the tool, which has to succeed, and returns the lines that list its changes.
-fn changes_by(arguments: Str, input: Str = "") -> List<Text> {
+pub fn changes_by(arguments: Str, input: Str = "") -> List<Text> {
   ended = run_command(arguments, input: input)
   expect ended.exit_code == 0 and ended.stderr == ""
   (_, changes) = ended.stdout.cut_text("\nChanges\n")
   (changes else panic("there's no list of changes")).lines().map(line => "{line}")
 }
 
-fn refusal(message: Str) -> CommandResult {
+pub fn refusal(message: Str) -> CommandResult {
   CommandResult { exit_code: 2, stderr: "normalize-tree: {message}\n" }
 }
 
 // Runs the tool, which mustn't so much as try to change the disk.
-fn run_without_writing(arguments: Str, input: Str = "") -> CommandResult {
+pub fn run_without_writing(arguments: Str, input: Str = "") -> CommandResult {
   tried_before = main_host().edit_disk(disk => disk.changes_tried)
   ended = run_command(arguments, input: input)
   expect main_host().edit_disk(disk => disk.changes_tried) == tried_before
@@ -38,17 +39,17 @@ fn run_without_writing(arguments: Str, input: Str = "") -> CommandResult {
 }
 
 // Makes files whose times are late, and in the order given.
-fn built_in_order(names: [Str]) {
+pub fn built_in_order(names: [Str]) {
   for at, name in names {
     file("t/{name}")
     set_time("t/{name}", late, at)
   }
 }
 
-fn seconds_before_cutoff(name: Str) -> Int { cutoff - details("t/{name}").modified.seconds }
+pub fn seconds_before_cutoff(name: Str) -> Int { cutoff - details("t/{name}").modified.seconds }
 
 // A tree that needs every kind of change.
-fn untidy_tree() {
+pub fn untidy_tree() {
   folder("t/d", 0o700)
   file("store", "shared", mode: 0o600)
   hard_link("t/d/shared", "store")
@@ -58,10 +59,10 @@ fn untidy_tree() {
 }
 
 // The arguments for `untidy_tree`.
-const normalize = "/t --pair source cache"
+pub const normalize = "/t --pair source cache"
 
 // The arguments for rules on standard input.
-const ruled = "/t --rules -"
+pub const ruled = "/t --rules -"
 
 test "the inventory is sorted by path, and shows both kinds of link" with scenarios {
   with_tree(() => {
@@ -145,29 +146,6 @@ test "a disk that ignores a mode stops the run" with scenarios {
   })
 }
 
-test "late times go back to the cutoff, and the others stay to the nanosecond" with scenarios {
-  with_tree(() => {
-    for name in ["at", "before", "just_after"] { file("t/{name}") }
-    link("t/link", "before")
-    set_time("t", early)
-    set_time("t/at", cutoff)
-    set_time("t/before", cutoff - 1, 999_999_999)
-    set_time("t/just_after", cutoff, 1)
-    set_time("t/link", late)
-    expect changes_by("/t") == [
-      "modified\tjust_after\t2023-11-14T22:13:20.000000001Z\t2023-11-14T22:13:20Z",
-      "accessed\tjust_after\t2023-11-14T22:13:20.000000001Z\t2023-11-14T22:13:20Z",
-      "modified\tlink\t2027-01-15T08:00:00Z\t2023-11-14T22:13:20Z",
-      "accessed\tlink\t2027-01-15T08:00:00Z\t2023-11-14T22:13:20Z",
-    ]
-
-    expect details("t/link").modified == FileTime.from_seconds(cutoff)
-    expect details("t/before").modified == FileTime.from_seconds(cutoff - 1, 999_999_999)
-    expect details("t").accessed == FileTime.from_seconds(early)
-    expect changes_by("/t") == []
-  })
-}
-
 test "the cutoff comes from --cutoff, or else from SOURCE_DATE_EPOCH" with scenarios {
   scenarios.run(main, autostart: false, () => {
     folder("t")
@@ -191,260 +169,6 @@ test "any run is refused while FAKEROOTKEY is set and not empty" with scenarios 
 
     expect run_command("{key} --help") == run_command("--help")
     expect run_command("FAKEROOTKEY= {arguments}").exit_code == 0
-  })
-}
-
-test "a file with a hard link outside gets one copy for all its names in the tree" with scenarios {
-  with_tree(() => {
-    file("store", "contents", mode: 0o444)
-    folder("t/d")
-    hard_link("t/a", "store")
-    hard_link("t/d/b", "store")
-    set_mode("t/d", 0o555)
-    set_all_times("t", early)
-    was = details("store")
-    expect changes_by("/t") == [
-      "copied\ta",
-      "mode\ta\t0444\t0644",
-      "mode\td\t0555\t0755",
-      "copied\td/b",
-      "mode\td/b\t0444\t0644",
-    ]
-
-    now = details("store")
-    expect (now.mode, now.modified, now.links) == (0o444, was.modified, 1)
-    expect details("t/a").inode == details("t/d/b").inode and details("t/a").inode != now.inode
-    for path in ["t", "t/a", "t/d"] { expect details(path).modified == was.modified }
-    expect changes_by("/t") == []
-    expect paths_in("t") == ["t", "t/a", "t/d", "t/d/b"]
-    expect contents("t/a") == "contents" and contents("store") == "contents"
-  })
-}
-
-test "a file with a hard link outside stays shared if it needn't be altered" with scenarios {
-  with_tree(() => {
-    file("store")
-    hard_link("t/a", "store")
-    set_all_times("t", early)
-    expect changes_by("/t") == [] and details("store").links == 2
-  })
-}
-
-test "if there's no room for the copies, nothing is replaced or left behind" with scenarios {
-  with_tree(() => {
-    for name in ["a", "b"] {
-      file(name, "x".repeat(1000), mode: 0o600)
-      hard_link("t/{name}", name)
-    }
-
-    set_all_times("t", early)
-    main_host().edit_disk(disk => disk.free_bytes = 1500)
-    ended = run_command("/t")
-    expect ended.exit_code == 1 and ended.stdout == "Changes\n"
-    expect ended.stderr.contains(`stopped before the end: "/t/b"`)
-    expect details("a").links == 2 and details("b").links == 2
-    expect details("t").modified == FileTime.from_seconds(early)
-    expect paths_in("t") == ["t", "t/a", "t/b"]
-  })
-}
-
-test "what a killed run left is removed, but nobody else's files are" with scenarios {
-  with_tree(() => {
-    folder("t/.normalize-tree-staging")
-    file("t/.normalize-tree-staging/0-0")
-    set_all_times("t", early)
-    expect changes_by("/t") == ["removed\t.normalize-tree-staging"] and paths_in("t") == ["t"]
-
-    folder("t/.normalize-tree-staging")
-    file("t/.normalize-tree-staging/diary", "mine")
-    expect run_command("/t").exit_code == 1
-    expect contents("t/.normalize-tree-staging/diary") == "mine"
-  })
-}
-
-// A link at t/bin/link, in the tree that the next test builds.
-table Spelling         | written: Str            | expected: Str {
-  already_right        | "../lib/v2/x"           | "../lib/v2/x"
-  absolute             | "/t/lib/v2/x"           | "../lib/v2/x"
-  untidy               | ".//../bin/../lib/v2/"  | "../lib/v2"
-  out_and_back         | "../../t/lib"           | "../lib"
-  by_an_outside_link   | "/alias/lib"            | "../lib"
-  by_an_inside_link    | "../current/x"          | "../lib/v2/x"
-  up_from_a_link       | "../current/.."         | "../lib"
-  to_a_link            | "/t/current"            | "../current"
-  to_the_top           | "/t"                    | ".."
-  to_its_own_folder    | "../bin"                | "."
-  external             | "/t2/./x"               | "/t2/./x"
-  external_and_missing | "/usr/lib/libx.so"      | "/usr/lib/libx.so"
-  to_an_outside_link   | "/alias"                | "/alias"
-  through_proc         | "/proc/self/root/t/lib" | "/proc/self/root/t/lib"
-}
-
-test "an internal link gets one spelling, and an external one stays" with scenarios {
-  with_tree(() => {
-    for path in ["t/bin", "t/lib/v2", "t2", "proc/self"] { folder(path) }
-    for path in ["t/lib/v2/x", "t2/x"] { file(path) }
-    link("t/current", "lib/v2")
-    link("alias", "t")
-    link("proc/self/root", "/")
-    for case in Spelling.all { link("t/bin/{case.name}", case.written) }
-    set_all_times("t", early)
-
-    rewritten = Spelling.all.filter(case => case.written != case.expected)
-    expect changes_by("/alias")
-      == rewritten.map(case => "target\tbin/{case.name}\t{case.written}\t{case.expected}").sorted()
-
-    for path in ["t", "t/bin", "t/bin/absolute"] {
-      expect details(path).modified == FileTime.from_seconds(early)
-    }
-
-    expect changes_by("/t") == []
-    for case in Spelling.all { expect target("t/bin/{case.name}") == case.expected }
-  })
-}
-
-test "a link that reaches nothing stays, with a warning" with scenarios {
-  with_tree(() => {
-    link("t/a", "/t/gone")
-    ended = run_command("/t")
-    expect ended.exit_code == 0 and target("t/a") == "/t/gone"
-    expect ended.stderr
-      == "normalize-tree: warning: a: this link reaches nothing, so it stays as it is\n"
-  })
-}
-
-test "each name of a hard-linked symbolic link is rewritten for its own folder" with scenarios {
-  with_tree(() => {
-    folder("t/d")
-    file("t/x")
-    link("t/a", "/t/x")
-    hard_link("t/d/b", "t/a")
-    hard_link("outside", "t/a")
-    _ = changes_by("/t")
-    expect target("t/a") == "x" and target("t/d/b") == "../x" and target("outside") == "/t/x"
-  })
-}
-
-test "pairs come from options and from a list, and may be named through links" with scenarios {
-  with_tree(() => {
-    built_in_order(["a.y", "a.c", "a.o", "other"])
-    link("t/grammar", "a.y")
-    hard_link("t/object", "t/a.o")
-    list = "# comment\n\n./a.c\tobject\r\nobject\ta.o\n"
-    _ = changes_by("/t --pair grammar a.c --pairs -", input: list)
-    expect ["a.y", "a.c", "a.o", "other"].map(seconds_before_cutoff) == [2, 1, 0, 0]
-    expect changes_by("/t --pair grammar a.c --pairs -", input: list) == []
-  })
-}
-
-test "every list of pairs counts, and not just the last" with scenarios {
-  with_tree(() => {
-    built_in_order(["a.y", "a.c", "a.o"])
-    file("yacc", "a.y\ta.c\n")
-    file("cc", "a.c\ta.o\n")
-    _ = changes_by("/t --pairs /yacc --pairs /cc")
-    expect ["a.y", "a.c", "a.o"].map(seconds_before_cutoff) == [2, 1, 0]
-  })
-}
-
-test "a stale cache stays stale, with a warning" with scenarios {
-  with_tree(() => {
-    built_in_order(["cache", "source"])
-    ended = run_command("/t --pair source cache")
-    expect ended.exit_code == 0 and ["cache", "source"].map(seconds_before_cutoff) == [1, 0]
-    expect ended.stderr
-      == "normalize-tree: warning: cache: this is older than its source source, and stays so\n"
-  })
-}
-
-test "a shared file that only moves for its pair's sake gets its own copy" with scenarios {
-  with_tree(() => {
-    built_in_order(["source", "cache"])
-    set_time("t/source", cutoff)
-    hard_link("store", "t/source")
-    expect changes_by("/t --pair source cache").has("copied\tsource")
-    expect details("store").modified == FileTime.from_seconds(cutoff)
-  })
-}
-
-test "a mistake in the pairs is refused before anything is altered" with scenarios {
-  with_tree(() => {
-    built_in_order(["a", "b"])
-    file("outside")
-    expect run_command("/t --pair a c") == refusal("a pair names c, which isn't in the tree")
-    expect run_command("/t --pair a ''") == refusal(`a pair names "", which isn't in the tree`)
-    expect run_command("/t --pair ../outside a")
-      == refusal("a pair names ../outside, which isn't in the tree")
-
-    expect run_command("/t --pair a b --pair b a")
-      == refusal("a: the pairs say that it's generated from itself")
-
-    expect run_command("/t --pairs -", input: "a\tb\na b\n")
-      == refusal("line 2 of the pairs isn't two paths with a tab between them")
-
-    expect details("t/a").modified == FileTime.from_seconds(late)
-  })
-}
-
-// A release that's made from a grammar, with each path's size, and its time once it's paired.
-table Made | path: Str    | size: Int? | paired: Str {
-  top      | "."          | none       | "1970-01-01T00:00:01Z"
-  manual   | "doc"        | none       | "1970-01-01T00:00:00Z"
-  page     | `doc/a\x09b` | 4          | "1970-01-01T00:00:01Z"
-  parser   | "gram.c"     | 2          | "1970-01-01T00:00:00Z"
-  object   | "gram.o"     | 2          | "1970-01-01T00:00:01Z"
-  grammar  | "gram.y"     | 2          | "1969-12-31T23:59:59Z"
-  index    | "index"      | 0          | "1970-01-01T00:00:01Z"
-}
-
-fn made_report(changes: fn(Made) -> Text) -> Text {
-  inventory = Made.all.map(entry => if entry.size is some(size) {
-    "file\t0644\t{entry.paired}\t{size}\t{entry.path}\n"
-  } else {
-    "folder\t0755\t{entry.paired}\t-\t{entry.path}\n"
-  })
-
-  "Inventory\n{inventory.join("")}\nChanges\n{Made.all.map(changes).join("")}"
-}
-
-test "pairs from a file and from standard input make one chain, back to before 1970"
-    with scenarios {
-  with_tree(() => {
-    folder("t/doc")
-    file("t/doc/a\tb", "tab\n")
-    for ending in ["y", "c", "o"] { file("t/gram.{ending}", "{ending}\n") }
-    file("t/index")
-    file("pairs.txt", "# Sources, and what is made from them\n\ngram.y\tgram.c\ndoc\tindex\n")
-    _ = changes_by("/t --cutoff 2023-11-14T23:13:20+01:00")
-
-    chained = "/t --cutoff 1 --pairs /pairs.txt --pairs -"
-    was = "2023-11-14T22:13:20Z"
-    expect run_command(chained, input: "./gram.c\tgram.o\r\n") == CommandResult {
-      stdout: made_report(
-        entry => "modified\t{entry.path}\t{was}\t{entry.paired}\n"
-          + "accessed\t{entry.path}\t{was}\t1970-01-01T00:00:01Z\n"
-      ),
-    }
-
-    unchanged = made_report(_ => "")
-    expect run_command(chained, input: "./gram.c\tgram.o\r\n")
-      == CommandResult { stdout: unchanged }
-    expect run_command("/t --cutoff 1 -n --pair gram.o gram.y") == CommandResult {
-      stdout: unchanged,
-      stderr: "normalize-tree: warning: gram.y: this is older than its source gram.o, and stays so\n",
-    }
-
-    expect run_command("/t --cutoff 1 --pairs /pairs.txt --pair gram.c gram.y")
-      == refusal("gram.c: the pairs say that it's generated from itself")
-
-    expect run_command("/t --cutoff 1 --pair ../pairs.txt index")
-      == refusal("a pair names ../pairs.txt, which isn't in the tree")
-
-    expect run_command("/t --cutoff 1 --pairs - --rules -")
-      == refusal("--rules can't read standard input if another option does")
-
-    ended = run_command("/t --cutoff 2023-11-14T22:13:20.5Z")
-    expect (ended.exit_code, ended.stdout) == (2, "") and ended.stderr.contains("whole")
   })
 }
 
@@ -609,29 +333,6 @@ test "two hard links have to get the same mode" with scenarios {
     expect changes_by(ruled, input: "file\t755\tbin/su") == []
     expect changes_by(ruled, input: "file\t4755\tbin/*")
       == ["mode\tbin/ls\t0755\t4755", "mode\tbin/su\t0755\t4755"]
-  })
-}
-
-test "a shared file's copy ends with the ruled mode, and the original keeps its own"
-    with scenarios {
-  with_tree(() => {
-    mode = each(0o4755, 0o2750)
-    file("store", "su", mode)
-    folder("t/bin")
-    hard_link("t/bin/su", "store")
-    set_all_times("t", early)
-    set_time("store", late)
-    mode_change: List<Text> = if mode == 0o4755 { [] } else { ["mode\tbin/su\t2750\t4755"] }
-    expect changes_by(ruled, input: "file\t4755\tbin/su")
-      == ["copied\tbin/su"] + mode_change + [
-        "modified\tbin/su\t2027-01-15T08:00:00Z\t2023-11-14T22:13:20Z",
-        "accessed\tbin/su\t2027-01-15T08:00:00Z\t2023-11-14T22:13:20Z",
-      ]
-
-    store = details("store")
-    expect (store.mode, store.modified, store.links) == (mode, FileTime.from_seconds(late), 1)
-    expect details("t/bin/su").mode == 0o4755
-    expect changes_by(ruled, input: "file\t4755\tbin/su") == []
   })
 }
 
