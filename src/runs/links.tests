@@ -4,7 +4,7 @@ import server/scenarios { run_command }
 import ../fixtures { details, early, file, folder, hard_link, link, set_all_times, target }
 import ../main { changes_by, with_tree }
 
-// A link at t/bin/link, in the tree that the next test builds.
+// A link at t/bin/link, in the tree that the first test builds.
 table Spelling         | written: Str            | expected: Str {
   already_right        | "../lib/v2/x"           | "../lib/v2/x"
   absolute             | "/t/lib/v2/x"           | "../lib/v2/x"
