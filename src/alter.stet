@@ -5,10 +5,10 @@ import system
 import unix { Metadata }
 import ./bookmark { Bookmark }
 import ./modes
-import ./report
 import ./rights
 import ./times { Time }
 import ./tree { Identity, Mode, Node }
+import ./tree_paths { path_text }
 
 pub table Reason | message: Str {
   changed        | "another program changed it during the run"
@@ -23,7 +23,7 @@ pub data NotAltered { path: Text, reason: Reason }
 
 pub NotAltered is Shown {
   fn text(self) -> LogLine {
-    system.unquoted_line("{report.path_text(@path)}: {@reason.message}")
+    system.unquoted_line("{path_text(@path)}: {@reason.message}")
   }
 }
 

@@ -1,7 +1,7 @@
 // Keeps one folder of a tree open. Opening a folder takes several system calls for each level, and
 // steps mostly come in order of their paths, so the next is usually in the same folder or below it.
 import io
-import ./tree { parent_of }
+import ./tree_paths { parent_of }
 
 pub type Bookmark {
   top: read io.Folder,

@@ -8,10 +8,10 @@ import ./access_times { IfDenied, WouldStayLate }
 import ./alter
 import ./interruption { stop_if_asked }
 import ./plan { Plan }
-import ./report
 import ./rights { Rights }
 import ./times
 import ./tree { Identity, Node, Tree }
+import ./tree_paths { path_text }
 
 pub type Digest = [u8; 32]
 
@@ -32,7 +32,7 @@ pub NoDigest is Shown {
       :access_time => "this user may not put back the access time that reading moves"
     }
 
-    system.unquoted_line("{report.path_text(@path)}: its digest can't be had: {why}")
+    system.unquoted_line("{path_text(@path)}: its digest can't be had: {why}")
   }
 }
 

@@ -1,9 +1,9 @@
 // Decides which symbolic links to rewrite.
 import system
 import ./locate { Site }
-import ./report
 import ./spelling
-import ./tree { Node, Tree, parent_of }
+import ./tree { Node, Tree }
+import ./tree_paths { parent_of, path_text }
 
 // The most that Linux stores in a link.
 const max_target_bytes = 4095
@@ -23,8 +23,7 @@ pub fn new_targets(site: Site, tree: Tree, edit warnings: List<Text>) -> Map<Siz
     match respell(site, tree, parent_of(node.path()), node.target) {
       :spelled(target) => if target != node.target { targets[index] = target }
       :external => {}
-      :left(why) =>
-        warnings.push("{report.path_text(node.path())}: this link {why}, so it stays as it is")
+      :left(why) => warnings.push("{path_text(node.path())}: this link {why}, so it stays as it is")
     }
   }
 

@@ -5,8 +5,8 @@ import io
 import ./access_times { FirstSeen }
 import ./locate
 import ./output
-import ./report
 import ./tree { Identity }
+import ./tree_paths { path_text }
 
 // `name` is what a message calls it.
 pub type OpenList { pub readonly name: Text, reader: io.Reader }
@@ -16,7 +16,7 @@ pub fn open(list: cli.FileOrDash, edit first_seen: FirstSeen) -> OpenList {
   if list.path() is some(path) {
     note_links_to(list, edit first_seen)
     if file_details.metadata(path, follow: true) is some(file) { _ = first_seen.note(file) }
-    OpenList { name: report.path_text(list.text()), reader: io.reader(path) }
+    OpenList { name: path_text(list.text()), reader: io.reader(path) }
   } else if take io.open_stdin() is some(file) {
     // That has used up standard input, so only the file has the list now.
     _ = first_seen.note(file_details.metadata_of(file))

@@ -85,3 +85,5 @@ test interim {
   0o1777, false, true => 0o1775
   0o777, true, true   => 0o777
 }
+
+pub fn text(mode: Mode) -> Text { mode.to_radix(8, 4) }

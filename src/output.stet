@@ -3,14 +3,14 @@
 import file_details
 import io
 import system
-import ./report
 import ./tree { Identity, Tree }
+import ./tree_paths { path_text }
 
 pub data OutputInTree { path: Text }
 
 pub OutputInTree is Shown {
   fn text(self) -> LogLine {
-    system.unquoted_line("{report.path_text(@path)}: the run's own output can't go into the tree")
+    system.unquoted_line("{path_text(@path)}: the run's own output can't go into the tree")
   }
 }
 

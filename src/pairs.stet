@@ -3,8 +3,8 @@ import system
 import ./clamp { Pair }
 import ./lists { OpenList }
 import ./locate { Site }
-import ./report
 import ./tree { Tree }
+import ./tree_paths { path_text }
 
 // A source and what's generated from it, as paths from the top of the tree.
 pub type Declared = (Text, Text)
@@ -41,7 +41,7 @@ pub fn find(site: Site, tree: Tree, declared: [Declared], edit warnings: List<Te
     pairs.push(Pair { source, generated })
     if tree.nodes[generated].modified < tree.nodes[source].modified {
       warnings.push(
-        "{report.path_text(generated_path)}: this is older than its source {report.path_text(source_path)}, and stays so"
+        "{path_text(generated_path)}: this is older than its source {path_text(source_path)}, and stays so"
       )
     }
   }

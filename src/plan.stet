@@ -4,9 +4,9 @@ part plan_terms
 import system
 import ./clamp { Pair }
 import ./modes
-import ./report
 import ./times { Time }
-import ./tree { Mode, Node, Tree, parent_of }
+import ./tree { Mode, Node, Tree }
+import ./tree_paths { parent_of, path_text }
 
 pub type Action = set_mode(Mode) | set_times(modified: Time, accessed: Time)
 
@@ -36,7 +36,7 @@ pub data Impossible { path: Text, obstacle: Obstacle }
 
 pub Impossible is Shown {
   fn text(self) -> LogLine {
-    system.unquoted_line("{report.path_text(@path)}: {@obstacle.message}")
+    system.unquoted_line("{path_text(@path)}: {@obstacle.message}")
   }
 }
 

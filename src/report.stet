@@ -1,10 +1,11 @@
 // What the program prints. Fields are separated by tabs.
 import codec
-import system
 import ./digests { Digests }
+import ./modes
 import ./plan { Plan }
 import ./times { Time }
 import ./tree { Mode, Node, Tree, staging_name }
+import ./tree_paths { escaped, path_text }
 
 // Lists every path in order. It leaves out what differs from one machine to the next, such as
 // owners, inode numbers and the sizes of folders.
@@ -25,7 +26,7 @@ fn digest_field(digests: Digests?, index: Size, node: Node) -> Text {
 }
 
 fn inventory_line(path: Str, node: Node, digest: Str) -> Text {
-  mode = if node.kind is :link { "-" } else { mode_text(node.mode) }
+  mode = if node.kind is :link { "-" } else { modes.text(node.mode) }
   time = times.text(node.modified)
   size = if node.kind is :file { "{node.size}" } else { "-" }
   ending = if node.kind is :link {
@@ -59,12 +60,15 @@ pub fn changes(tree: Tree, done: Plan, failed: Size? = none) -> Text {
 
   // Only a node's last mode counts, so write permission that was lent and taken back isn't listed.
   steps = done.steps()
-  var modes = tree.nodes.map(node => node.mode)
+  var last_modes = tree.nodes.map(node => node.mode)
   for step in steps {
-    if step.action is :set_mode(mode) { modes[step.node] = mode }
+    if step.action is :set_mode(mode) { last_modes[step.node] = mode }
   }
 
-  for index, node in tree.nodes { by_node[index].append(mode_change(node.mode, modes[index])) }
+  for index, node in tree.nodes {
+    by_node[index].append(mode_change(node.mode, last_modes[index]))
+  }
+
   for step in steps {
     :set_times(modified, accessed) = step.action else continue
     node = tree.nodes[step.node]
@@ -93,7 +97,7 @@ fn mode_change(from: Mode, to: Mode) -> List<Change> {
   if from == to {
     []
   } else {
-    [Change { what: "mode", values: (mode_text(from), mode_text(to)) }]
+    [Change { what: "mode", values: (modes.text(from), modes.text(to)) }]
   }
 }
 
@@ -103,36 +107,4 @@ fn time_change(what: Str, from: Time, to: Time) -> List<Change> {
   } else {
     [Change { what, values: (times.text(from), times.text(to)) }]
   }
-}
-
-pub fn mode_text(mode: Mode) -> Text { mode.to_radix(8, 4) }
-
-pub fn path_text(path: Str) -> Text {
-  if path.is_empty() { "." } else { escaped(path) }
-}
-
-// Writes a name so that it can't start a field or a line, or be taken for another name.
-fn escaped(name: Str) -> Text {
-  var text = ""
-  for char in name.chars {
-    if char == '\\' {
-      text.add("\\\\")
-    } else if char is '\t' | '\n' or char.is_unsafe_to_print() or stands_for_byte(char) {
-      for byte in system.raw_name_bytes("{char}") { text.add("\\x{Int(byte).hex(2)}") }
-    } else {
-      text.push_char(char)
-    }
-  }
-
-  text
-}
-
-// Whether this is how `system.decode_file_name` writes a byte that isn't UTF-8.
-fn stands_for_byte(char: Char) -> Bool { 0x10fe80 <= Int(char) <= 0x10feff }
-
-test escaped {
-  "café au lait"                       => "café au lait"
-  "a\tb\nc\r"                          => `a\x09b\x0ac\x0d`
-  `a\x09`                              => `a\\x09`
-  system.decode_file_name([0xff, 'a']) => `\xffa`
 }

@@ -2,7 +2,7 @@
 //
 // A real path here is absolute, and has no link, `.` or `..` on the way. The root's is "".
 import file_details { LastLink }
-import ./tree { parent_of }
+import ./tree_paths { parent_of }
 
 // Linux gives up after following this many links for one path.
 const max_links = 40

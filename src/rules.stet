@@ -4,8 +4,8 @@ import ./lists { OpenList }
 import ./modes
 import ./pairs { Declared }
 import ./patterns { Pattern, names_of }
-import ./report
 import ./tree { Mode, Node, Tree }
+import ./tree_paths { path_text }
 
 pub data Rule { line: Line, effect: Effect }
 
@@ -90,8 +90,8 @@ pub data Conflict { one: (Text, Mode), other: (Text, Mode) }
 
 pub Conflict is Shown {
   fn text(self) -> LogLine {
-    paths = "{report.path_text(@one.0)} and {report.path_text(@other.0)}"
-    both = "{report.mode_text(@one.1)} and {report.mode_text(@other.1)}"
+    paths = "{path_text(@one.0)} and {path_text(@other.0)}"
+    both = "{modes.text(@one.1)} and {modes.text(@other.1)}"
     system.unquoted_line("{paths} are one file, but would get the modes {both}")
   }
 }

@@ -5,8 +5,8 @@ import io
 import system { Disk, OpenFile }
 import unix { FileInfo, Metadata }
 import ./access_times { FirstSeen }
-import ./report
 import ./tree { Entry, Tree, staging_name }
+import ./tree_paths { path_text }
 
 // What's mounted in a tree is also somewhere else, or isn't part of a release at all, as /proc
 // isn't.
@@ -14,7 +14,7 @@ pub data MountPoint { path: Text }
 
 pub MountPoint is Shown {
   fn text(self) -> LogLine {
-    system.unquoted_line("{report.path_text(@path)}: something is mounted here")
+    system.unquoted_line("{path_text(@path)}: something is mounted here")
   }
 }
 

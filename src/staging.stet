@@ -7,7 +7,8 @@ import ./alter { NotAltered }
 import ./bookmark { Bookmark }
 import ./replicas
 import ./times
-import ./tree { Identity, Mode, Node, parent_of, staging_name }
+import ./tree { Identity, Mode, Node, staging_name }
+import ./tree_paths { parent_of }
 
 pub type Staging { folder: io.Folder }
 

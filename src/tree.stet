@@ -6,16 +6,6 @@ import ./times { Time }
 // The folder at the top of a tree where a run prepares replacements. It's no part of the release.
 pub const staging_name = ".normalize-tree-staging"
 
-pub fn parent_of(path: Str) -> Str {
-  (parent, name) = path.cut_last('/')
-  if name is none { "" } else { parent }
-}
-
-test parent_of {
-  "a"     => ""
-  "a/b/c" => "a/b"
-}
-
 pub type Mode = Int where 0 <= it <= 0o7777
 
 // What tells one file on the machine from another.
