@@ -6,7 +6,7 @@ import io
 import system { Disk, FileTime, Lock }
 import tasks
 import unix { Metadata }
-import ./alter
+import ./inspect
 import ./rights { Rights }
 import ./times
 import ./tree { Identity, Node, Tree }
@@ -36,7 +36,7 @@ pub fn discount_lists(edit tree: Tree, first_seen: FirstSeen) {
 pub fn foresee_digests(top: io.Folder, edit tree: Tree, allowed: Rights) {
   :only(user) = allowed else return
   for edit node in tree.nodes {
-    if node.kind is :file and node.is_shared() and alter.look(top, node.path()).user != user {
+    if node.kind is :file and node.is_shared() and inspect.look(top, node.path()).user != user {
       node.lasting_read = :digest
     }
   }

@@ -1,9 +1,9 @@
 // Sets a file's details in place. That shows at all of its names, so each has to be in the tree.
 import file_details
-import io
 import system
 import unix { Metadata }
 import ./bookmark { Bookmark }
+import ./inspect
 import ./modes
 import ./rights
 import ./times { Time }
@@ -34,7 +34,7 @@ pub fn set_mode(edit place: Bookmark, node: Node, mode: Mode) {
   // Usually the first name sets them all, but an overlay file system may part them as it writes.
   for path in node.paths {
     name = place.go_to(path)
-    now = look(place.folder(), name)
+    now = inspect.look(place.folder(), name)
     if now.mode == mode { continue }
     confirm_own(now, node, path)
 
@@ -44,7 +44,7 @@ pub fn set_mode(edit place: Bookmark, node: Node, mode: Mode) {
     }
 
     file_details.set_metadata(place.folder(), name, mode: mode)
-    if look(place.folder(), name).mode != mode {
+    if inspect.look(place.folder(), name).mode != mode {
       is_standard = mode == modes.standard(node.kind, node.mode)
       fail NotAltered { path, reason: if is_standard { :mode_not_kept } else { :rule_not_kept } }
     }
@@ -57,7 +57,7 @@ pub fn set_times(edit place: Bookmark, node: Node, modified: Time, accessed: Tim
 
   for path in node.paths {
     name = place.go_to(path)
-    now = look(place.folder(), name)
+    now = inspect.look(place.folder(), name)
     if has_times(now, modified, accessed) { continue }
     confirm_own(now, node, path)
     file_details.set_metadata(
@@ -68,7 +68,7 @@ pub fn set_times(edit place: Bookmark, node: Node, modified: Time, accessed: Tim
     )
 
     // A disk that can't store a time keeps another without a word, and that may be a later one.
-    if not has_times(look(place.folder(), name), modified, accessed) {
+    if not has_times(inspect.look(place.folder(), name), modified, accessed) {
       fail NotAltered { path, reason: :time_not_kept }
     }
   }
@@ -77,7 +77,7 @@ pub fn set_times(edit place: Bookmark, node: Node, modified: Time, accessed: Tim
 // The latest look was at this name, and found the scanned file with no more names than the tree
 // has.
 spec fn is_confirmed(node: Node, name: Str) -> Bool {
-  last look(_, name) returned now
+  last inspect.look(_, name) returned now
     and now.device == node.identity.device
     and now.inode == node.identity.inode
     and (now.kind is :folder or now.links <= node.paths.size)
@@ -93,8 +93,4 @@ fn confirm_own(now: Metadata, node: Node, path: Str) {
   if now.kind is not :folder and now.links > node.paths.size {
     fail NotAltered { path, reason: :shared }
   }
-}
-
-pub fn look(folder: io.Folder, path: Str) -> Metadata {
-  file_details.metadata_in(folder, path) else fail folder.error(path, :missing)
 }

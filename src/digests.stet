@@ -5,7 +5,7 @@ import sha256 { Sha256 }
 import sockets { SignalQueue }
 import system { Disk, FsError }
 import ./access_times { IfDenied, WouldStayLate }
-import ./alter
+import ./inspect
 import ./interruption { stop_if_asked }
 import ./plan { Plan }
 import ./rights { Rights }
@@ -83,7 +83,7 @@ fn read_or_postpone(
   if_denied: IfDenied = if gets_copy { :read_anyway } else { :refuse(allowed) }
   some(read_and_put_back(top, node, if_denied)) catch io.Error(e) {
     can_wait =
-      e.reason is :denied and gets_opened and allowed.covers(alter.look(top, node.path()).user)
+      e.reason is :denied and gets_opened and allowed.covers(inspect.look(top, node.path()).user)
     if can_wait { none } else { fail e }
   }
 }

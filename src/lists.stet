@@ -3,8 +3,8 @@ import cli
 import file_details
 import io
 import ./access_times { FirstSeen }
+import ./inspect
 import ./locate
-import ./output
 import ./tree { Identity }
 import ./tree_paths { path_text }
 
@@ -42,7 +42,7 @@ pub fn is_stdin(list: cli.FileOrDash, edit first_seen: FirstSeen) -> Bool {
   path = list.path() else return true
   note_links_to(list, edit first_seen)  // Looking at the file reads them too.
   named = file_details.metadata(path, follow: true) else return false
-  named.kind is not :char_device and output.identity_at("/proc/self/fd/0") == Identity.of(named)
+  named.kind is not :char_device and inspect.identity_at("/proc/self/fd/0") == Identity.of(named)
 }
 
 fn note_links_to(list: cli.FileOrDash, edit first_seen: FirstSeen) {

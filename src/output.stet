@@ -1,9 +1,8 @@
 // Keeps what a run prints out of its tree. Printing there would give a file a late time after it
 // had been clamped, and a size that the inventory doesn't show.
-import file_details
-import io
 import system
-import ./tree { Identity, Tree }
+import ./inspect
+import ./tree { Tree }
 import ./tree_paths { path_text }
 
 pub data OutputInTree { path: Text }
@@ -15,17 +14,8 @@ pub OutputInTree is Shown {
 }
 
 pub fn confirm_outside(tree: Tree) {
-  streams = [identity_at("/proc/self/fd/1"), identity_at("/proc/self/fd/2")]
+  streams = [inspect.identity_at("/proc/self/fd/1"), inspect.identity_at("/proc/self/fd/2")]
   if tree.nodes.first_where(node => streams.has(node.identity)) is some(node) {
     fail OutputInTree { path: node.path() }
   }
-}
-
-// It's none if the stream is closed, or this user has no /proc.
-pub fn identity_at(stream: Path) -> Identity? {
-  found = file_details.metadata(stream, follow: true) catch io.Error { reason: :denied, .. } {
-    none
-  }
-
-  Identity.of(try found)
 }

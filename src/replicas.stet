@@ -5,6 +5,7 @@ import system
 import unix { FileControl, FileInfo, Metadata }
 import ./access_times
 import ./alter { NotAltered }
+import ./inspect
 import ./modes
 import ./times
 import ./tree { Mode, Node }
@@ -19,7 +20,7 @@ pub fn make(top: io.Folder, node: Node, target: Str, new_mode: Mode, into: io.Fo
 
   // A copy that's to be set-ID was seen to have the original's owner and group.
   claim if succeeds and (new_mode & 0o6000) != 0 {
-    any alter.look(_, looked_at) returned replica {
+    any inspect.look(_, looked_at) returned replica {
       any file_details.metadata_in(_, path) returned found {
         looked_at == name
           and path == node.paths[0]
@@ -50,7 +51,7 @@ pub fn make(top: io.Folder, node: Node, target: Str, new_mode: Mode, into: io.Fo
 
   // With another owner or group, a set-ID program would run with someone else's rights.
   if modes.has_set_id(new_mode) {
-    replica = alter.look(into, name)
+    replica = inspect.look(into, name)
     if replica.user != original.user or replica.group != original.group {
       fail NotAltered { path: node.path(), reason: :owner_not_kept }
     }
@@ -66,7 +67,7 @@ pub fn make(top: io.Folder, node: Node, target: Str, new_mode: Mode, into: io.Fo
   )
 
   // Linux may drop the set-group-ID bit without a word, and there may be no later step to notice.
-  if modes.has_set_id(mode) and alter.look(into, name).mode != mode {
+  if modes.has_set_id(mode) and inspect.look(into, name).mode != mode {
     fail NotAltered { path: node.path(), reason: :rule_not_kept }
   }
 }

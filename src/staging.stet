@@ -5,6 +5,7 @@ import io
 import unix { Metadata }
 import ./alter { NotAltered }
 import ./bookmark { Bookmark }
+import ./inspect
 import ./replicas
 import ./times
 import ./tree { Identity, Mode, Node, staging_name }
@@ -46,10 +47,10 @@ pub fn Staging.put_in_place(self, top: io.Folder, number: Size, node: Node) -> I
     }
   }
 
-  identity = Identity.of(alter.look(@folder, staged_name(number, 0)))
+  identity = Identity.of(inspect.look(@folder, staged_name(number, 0)))
   for at, path in node.paths {
     // What someone wrote since the scan may not be in the copy.
-    now = alter.look(top, path)
+    now = inspect.look(top, path)
     is_unchanged = Identity.of(now) == node.identity
       and now.size == node.size
       and times.of(now.modified) == node.modified
@@ -89,7 +90,7 @@ fn is_staged_name(name: Str) -> Bool {
 fn keeping_times(top: io.Folder, folder: Str, change: fn() fails io.Error) {
   var place = Bookmark.new(top)
   name = place.go_to(folder)
-  was = alter.look(place.folder(), name)
+  was = inspect.look(place.folder(), name)
 
   // Whoever may write in a folder can move its time, but only its owner can put that back. So find
   // out while there's nothing to put back.
