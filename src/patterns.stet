@@ -1,6 +1,7 @@
 // Patterns for whole paths. `*` is any run of characters within one name, and `**`, as a whole
 // name, is any number of names.
 import system
+import ./tree_paths { names_of }
 
 // A `**` stands between each two runs of names.
 pub type Pattern { runs: List<List<Name>> } where runs.size > 0
@@ -44,11 +45,6 @@ fn unescaped(piece: [u8]) -> Text? {
   }
 
   if bytes.has('/') { none } else { system.decode_file_name(bytes) }
-}
-
-// Splits a path in the tree, for matching. The top has no names.
-pub fn names_of(path: Str) -> List<Str> {
-  if path.is_empty() { [] } else { path.split('/').list() }
 }
 
 // Returns the one path that this could match, or none if it has a wildcard.

@@ -3,9 +3,9 @@ import system { FileKind }
 import ./lists { OpenList }
 import ./modes
 import ./pairs { Declared }
-import ./patterns { Pattern, names_of }
+import ./patterns { Pattern }
 import ./tree { Mode, Node, Tree }
-import ./tree_paths { path_text }
+import ./tree_paths { names_of, path_text }
 
 pub data Rule { line: Line, effect: Effect }
 

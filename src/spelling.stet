@@ -1,13 +1,16 @@
 // The one way to write a link from one place in a tree to another.
 part spelling_terms
 
+import ./tree_paths { names_of }
+
 // Returns the shortest relative path from `folder` to `entry`, which are both paths in the tree.
 pub fn relative(folder: Str, entry: Str) -> Text {
   claim if is_plain(entry) { leads_to(result, folder, entry) }
 
-  way = route(names_of(folder), names_of(entry))
+  to = names_of(entry)
+  way = route(names_of(folder), to)
   ups = way.ups
-  names = List<Text>.filled(ups, "..") + way.downs
+  names = List<Str>.filled(ups, "..") + way.downs
   text: Text = if names.is_empty() { "." } else { names.join("/") }
   prove if is_plain(entry) { leads_to(text, folder, entry) } by {
     route_leads_there(text, folder, entry, ups, names.map(name => name.bytes))
@@ -16,15 +19,9 @@ pub fn relative(folder: Str, entry: Str) -> Text {
   text
 }
 
-fn names_of(path: Str) -> List<Text> {
-  claim result.map(name => name.bytes) == names_in(path)
+data Route { ups: Size, downs: [Str] }
 
-  if path.is_empty() { [] } else { path.split('/').map(name => "{name}") }
-}
-
-data Route { ups: Size, downs: List<Text> }
-
-fn route(from: [Text], to: [Text]) -> Route {
+fn route(from: [Str], to: [Str]) -> Route {
   // It never climbs out of the tree, so it doesn't depend on where that is.
   claim result.ups <= from.size
 
@@ -38,7 +35,7 @@ fn route(from: [Text], to: [Text]) -> Route {
 
   var common = 0
   while common < from.size and common < to.size and from[common] == to[common] { common += 1 }
-  Route { ups: from.size - common, downs: copy to[common..] }
+  Route { ups: from.size - common, downs: to[common..] }
 }
 
 test relative {

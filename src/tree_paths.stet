@@ -11,6 +11,13 @@ test parent_of {
   "a/b/c" => "a/b"
 }
 
+// The top has no names.
+pub fn names_of(path: Str) -> List<Str> {
+  claim result.map(name => name.bytes) == if path.size == 0 { [] } else { path.bytes.parts('/') }
+
+  if path.is_empty() { [] } else { path.split('/').list() }
+}
+
 pub fn path_text(path: Str) -> Text {
   if path.is_empty() { "." } else { escaped(path) }
 }
