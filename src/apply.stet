@@ -84,7 +84,7 @@ fn sync(top: io.Folder, tree: Tree, pairs: [Pair]) {
     :failed(:invalid) => {
       // This disk can't be synced as a whole, and a file can only be synced if it can be read. One
       // that a rule has closed is left out, unless a power cut could then reverse a pair.
-      paired = Set.of(pairs.map(pair => pair.source) + pairs.map(pair => pair.generated))
+      paired = clamp.paired_files(pairs)
       var paths = List<Text>()
       for index, node in tree.nodes {
         if node.kind is :folder

@@ -5,6 +5,15 @@ import ./times { Time, second }
 // Two different files, by their positions in a list of times.
 pub data Pair { source: Size, generated: Size } where source != generated
 
+// The files come in the order that the pairs first name them.
+pub fn paired_files(pairs: [Pair]) -> Set<Size> {
+  claim every pair in pairs { result.has(pair.source) and result.has(pair.generated) }
+
+  var paired = Set<Size>()
+  for pair in pairs { paired.extend([pair.source, pair.generated]) }
+  paired
+}
+
 // The pairs say that this file is generated from itself, by way of others.
 pub data Circle { member: Size }
 
@@ -61,11 +70,8 @@ fn order_of(pair: Pair, times: [Time]) -> Order {
 fn ranks_of(times: [Time], pairs: [Pair]) -> List<Int> {
   claim if succeeds { result.size == times.size }
 
-  var paired = Set<Size>()
-  for pair in pairs { paired.extend([pair.source, pair.generated]) }
-
   needs = pairs.map(pair => (pair.generated, pair.source))
-  var in_order = match take graph.dependency_order(paired.keys(), needs) {
+  var in_order = match take graph.dependency_order(paired_files(pairs).keys(), needs) {
     :sorted(files) => files
     :cycle(files) => fail Circle { member: files[0] }
   }

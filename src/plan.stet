@@ -106,7 +106,7 @@ pub fn make(
     fail Impossible { path: tree.nodes[circle.member].path(), obstacle: :circle }
   }
 
-  paired = Set.of(pairs.map(pair => pair.source) + pairs.map(pair => pair.generated))
+  paired = clamp.paired_files(pairs)
   var plan = schedule(tree, new_times, cutoff, paired, new_targets, new_modes)
   plan.interim_modes = interim_steps(tree, plan, new_modes)
   plan.final_modes = plan.interim_modes.map(step => Step {
