@@ -245,11 +245,7 @@ fn work_for(node: Node, modified: Time, cutoff: Time, mode: Mode) -> Work {
     result.needs_copy == (result.actions.size > 0)
   }
 
-  // No time that has to change is missed.
-  claim if succeeds and (node.modified != modified or node.accessed > cutoff) {
-    result.actions.has(:set_times(modified, min(node.accessed, cutoff)))
-  }
-
+  // It has each action that's needed, and no other.
   claim if succeeds {
     every action: Action {
       result.actions.has(action) == is_needed(action, node, modified, cutoff, mode)
