@@ -22,7 +22,8 @@ fn run(options: Options, signals: SignalQueue) -> u8 {
   claim never uses files except [prepare, apply.carry_out]
   claim if options.dry_run or result == refused { apply.carry_out never called }
 
-  // What's carried out is the plan that was made for this tree.
+  // What's carried out is the plan that `prepare` made for this tree.
+  claim never uses plan.make except [prepare]
   claim before apply.carry_out(_, altered, carried_out, _, _, _, _) {
     last plan.make(given, _, _, _, _) returned made
       and identical(given, altered)
