@@ -50,7 +50,7 @@ The owner has accepted these exceptions. Rules 1, 4 and 7 don't hold for the acc
 - A file has no digest if it was replaced or resized between the scan and its reading, or is written while it's read.
 
 ### Refusals and stops
-- A run is refused if a pair names something that isn't in the tree, the pairs form a circle, a folder can't be read, something is mounted in the tree, its standard output or error is a file in the tree, or a socket or device that has to be altered has a hard link outside.
+- A run is refused if a pair names something that isn't in the tree, the pairs form a circle, a folder can't be read, its standard output or error is a file in the tree, or a socket or device that has to be altered has a hard link outside.
 - A run stops partway at a file that this user may not alter, or a shared one that it can't read. It also stops at an attribute that it can't copy, such as a program's capabilities without privileges, or one whose name isn't UTF-8.
 - A run stops before it adds or replaces a name in a folder whose time it may not set, even if it may write there. Any copy or new link adds a name to the top.
 - A run stops if the system won't keep a ruled mode, as when a user without privileges asks for set-group-ID on a file of a group that they aren't in. If a file or folder of such a group has that bit and is to keep it, the run stops before it sets any mode there, even to lend write permission.
